@@ -1,0 +1,18 @@
+# Notes
+
+## Open questions
+SPEC.md is a short brief, so these were decided here. The owner may want them otherwise.
+- **Who may buy?** A claim is a promise to pay, so a buyer needs a token from the seller. Anyone may watch. The server records who owes what, and takes no payment.
+- **How long is the "brief moment"?** The first claim holds the prices, and claims are collected until the newest tick expires. So everyone who quotes a tick in time is in the same round, however slow their connection is.
+- **Who wins a tie?** Buyers who quote the same price for the same garments draw lots, since taking the first to arrive would reward a fast connection.
+- **When is a bundle withdrawn, and when is it repriced?** The seller chooses for each bundle.
+- **What does a restart do?** Sales and the rack are kept. Claims that weren't settled are void, and the sale stays paused until the seller starts it, so that prices don't fall with nobody there.
+
+## Rules that must always hold
+1. No garment is sold twice, alone or in a bundle, even across a crash.
+2. A winner pays exactly the price that they quoted.
+3. No price falls below the seller's floor. A bundle's floor is the sum of its garments' floors.
+4. A claim that quotes an expired or unissued tick never wins.
+5. The winners are the compatible claims that bring in the most, and arriving first gives no advantage.
+6. Everyone sees the same winners and the same remaining rack, and a sale that was announced is never lost.
+7. Only the seller runs the sale, and nobody claims in another buyer's name.
