@@ -1,0 +1,23 @@
+expect parse("GARMENT coat 5000 3000 500")
+  == :add_garment(Garment { name: "coat", price: 5000, floor: 3000, drop: 500 })
+
+test "a malformed argument is refused" {
+  line = each(
+    "GARMENT coat 5000 3000",
+    "GARMENT coat 5000 5001 1",
+    "GARMENT coat 5000 -1 1",
+    "GARMENT coat 50.00 30 1",
+    "GARMENT coat 1000000000001 0 1",
+    "GARMENT coat 99999999999999999999 0 1",
+    "GARMENT Coat! 5000 3000 500",
+  )
+  expect parse(line) fails :bad
+}
+
+test "a line that isn't a command is unknown" {
+  expect parse(each("", "garment coat 2 1 1", "GET / HTTP/1.1")) fails :unknown
+}
+
+test "no line makes the parser panic" (line: List<u8>) {
+  _ = parse(line) catch _ { return }
+}
