@@ -3,26 +3,37 @@ import ./rack { Garment }
 import ./refusal { Refusal }
 import ./terms { Cents, Name }
 
-pub type Request = add_garment(Garment)
+pub type Request = sign_in_seller(token: Text) | sign_in_buyer(token: Text) | manage(SellerCommand)
+
+pub type SellerCommand = add_garment(Garment)
 
 pub fn parse(line: [u8]) -> Request fails Refusal {
   words = (line.utf8() else fail Refusal.unknown).words().list()
   command = words.first() else fail Refusal.unknown
   arguments = words[1..]
-  request = match command {
-    "GARMENT" => parse_garment(arguments)
+  match command {
+    "SELLER" => :sign_in_seller(only_word(arguments))
+    "BUYER" => :sign_in_buyer(only_word(arguments))
+    "GARMENT" => :manage(:add_garment(parse_garment(arguments)))
     else => fail Refusal.unknown
   }
-
-  request else fail Refusal.bad
 }
 
-fn parse_garment(arguments: [Str]) -> Request? {
-  [name, price_word, floor_word, drop] = arguments else return none
-  price = try parse_cents(price_word)
-  floor = try parse_cents(floor_word)
-  if floor > price { return none }
-  :add_garment(Garment { name: try Name.of(name), price, floor, drop: try parse_cents(drop) })
+fn only_word(arguments: [Str]) -> Text {
+  [word] = arguments else fail Refusal.bad
+  word
 }
 
-fn parse_cents(word: Str) -> Cents? { Cents.of(try word.parse_digits(10)) }
+fn parse_garment(arguments: [Str]) -> Garment {
+  [name, price_word, floor_word, drop] = arguments else fail Refusal.bad
+  price = parse_cents(price_word)
+  floor = parse_cents(floor_word)
+  if floor > price { fail Refusal.bad }
+  Garment { name: parse_name(name), price, floor, drop: parse_cents(drop) }
+}
+
+fn parse_name(word: Str) -> Name { Name.of(word) else fail Refusal.bad }
+
+fn parse_number(word: Str) -> Int { word.parse_digits(10) else fail Refusal.bad }
+
+fn parse_cents(word: Str) -> Cents { Cents.of(parse_number(word)) else fail Refusal.bad }

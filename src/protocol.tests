@@ -1,8 +1,10 @@
 expect parse("GARMENT coat 5000 3000 500")
-  == :add_garment(Garment { name: "coat", price: 5000, floor: 3000, drop: 500 })
+  == :manage(:add_garment(Garment { name: "coat", price: 5000, floor: 3000, drop: 500 }))
 
 test "a malformed argument is refused" {
   line = each(
+    "SELLER",
+    "BUYER two words",
     "GARMENT coat 5000 3000",
     "GARMENT coat 5000 5001 1",
     "GARMENT coat 5000 -1 1",

@@ -1,6 +1,13 @@
 // Why a request was refused. The client gets "ERR" and the case's name.
 pub type Refusal =
-  | unknown  // There's no such command.
-  | bad      // An argument is missing, malformed or out of range.
-  | exists   // Something on this rack already has that name.
-  | full     // The rack has no room for another.
+  | unknown    // There's no such command.
+  | bad        // An argument is missing, malformed or out of range.
+  | token      // The token is wrong.
+  | throttled  // This address has tried too many wrong tokens.
+  | denied     // The client isn't signed in as someone who may do that.
+  | exists     // Something on this rack already has that name.
+  | full       // The rack has no room for another.
+
+// A client that sends an unknown command may be speaking another protocol, so its later lines
+// mustn't run as commands.
+pub fn Refusal.ends_connection(self) -> Bool { self is :unknown | :token | :throttled }

@@ -3,6 +3,7 @@ import error
 import net
 import server/listener
 import server/rules
+import ./access { Role }
 import ./protocol
 import ./refusal { Refusal }
 import ./state { database }
@@ -16,15 +17,19 @@ pub const options: listener.Options = listener.Options {
   files_per_connection: 0,
 }
 
-pub fn handle_connection(edit connection: listener.Connection) {
+type Session { role: Role = :visitor }
+
+pub fn handle_connection(edit connection: listener.Connection, tokens: access.Tokens) {
+  var session = Session {}
   loop {
     connection.mark_idle()  // A shutdown doesn't wait for a connection that is between requests.
     line = connection.read_line(max_line_size)
-    reply = respond(protocol.parse(line)) catch e {
+    reply = session.respond(protocol.parse(line), connection.socket, tokens) catch e {
       match e {
-        // The client may be speaking another protocol, so its later lines mustn't run as commands.
-        Refusal(:unknown) => return connection.send("ERR unknown\n")
-        Refusal(reason) => "ERR {reason.name}\n"
+        Refusal(reason) => {
+          if reason.ends_connection() { return connection.send("ERR {reason.name}\n") }
+          "ERR {reason.name}\n"
+        }
         error.Error(failure) => {
           Log.line("can't save a change: {failure}")
           return connection.send("ERR down\n")
@@ -36,14 +41,28 @@ pub fn handle_connection(edit connection: listener.Connection) {
   }
 }
 
-fn respond(request: protocol.Request) -> Text {
+fn Session.respond(
+  edit self,
+  request: protocol.Request,
+  socket: net.Conn,
+  tokens: access.Tokens,
+) -> Text {
   match request {
-    :add_garment(garment) => {
-      database.change(rules.no_caller(), (state, _) => state.rack.add_garment(garment))
+    :sign_in_seller(token) => @role = tokens.sign_in_seller(socket, token)
+    :sign_in_buyer(token) => @role = tokens.sign_in_buyer(socket, token)
+    :manage(command) => {
+      if @role is not :seller { fail Refusal.denied }
+      manage(command)
     }
   }
 
   "OK\n"
+}
+
+fn manage(command: protocol.SellerCommand) {
+  database.change(rules.no_caller(), (state, _) => match command {
+    :add_garment(garment) => state.rack.add_garment(garment)
+  })
 }
 
 pub fn send_goodbye(socket: net.Conn, reason: listener.EndReason) {
