@@ -46,7 +46,9 @@ test "only the seller runs the sale" {
   with_server(() => {
     sign_in("ann")
     for client in ["ann", "visitor"] {
-      for line in ["GARMENT coat 5000 3000 500"] { expect send(client, line) == "ERR denied" }
+      for line in ["GARMENT coat 5000 3000 500", "BUNDLE b 5 coat hat", "SET s 5 coat hat"] {
+        expect send(client, line) == "ERR denied"
+      }
     }
   })
 }

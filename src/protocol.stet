@@ -1,11 +1,11 @@
 // Parses a client's line into a request. README.md describes the protocol.
-import ./rack { Garment }
+import ./rack { Bundle, BundleKind, Garment }
 import ./refusal { Refusal }
-import ./terms { Cents, Name }
+import ./terms { Cents, Name, Percent }
 
 pub type Request = sign_in_seller(token: Text) | sign_in_buyer(token: Text) | manage(SellerCommand)
 
-pub type SellerCommand = add_garment(Garment)
+pub type SellerCommand = add_garment(Garment) | add_bundle(Bundle)
 
 pub fn parse(line: [u8]) -> Request fails Refusal {
   words = (line.utf8() else fail Refusal.unknown).words().list()
@@ -15,6 +15,8 @@ pub fn parse(line: [u8]) -> Request fails Refusal {
     "SELLER" => :sign_in_seller(only_word(arguments))
     "BUYER" => :sign_in_buyer(only_word(arguments))
     "GARMENT" => :manage(:add_garment(parse_garment(arguments)))
+    "BUNDLE" => :manage(:add_bundle(parse_bundle(:repriced, arguments)))
+    "SET" => :manage(:add_bundle(parse_bundle(:withdrawn, arguments)))
     else => fail Refusal.unknown
   }
 }
@@ -30,6 +32,16 @@ fn parse_garment(arguments: [Str]) -> Garment {
   floor = parse_cents(floor_word)
   if floor > price { fail Refusal.bad }
   Garment { name: parse_name(name), price, floor, drop: parse_cents(drop) }
+}
+
+fn parse_bundle(kind: BundleKind, arguments: [Str]) -> Bundle {
+  [name, percent, ..] = arguments else fail Refusal.bad
+  Bundle {
+    name: parse_name(name),
+    kind,
+    percent_off: Percent.of(parse_number(percent)) else fail Refusal.bad,
+    garment_names: arguments[2..].map(word => parse_name(word)),
+  }
 }
 
 fn parse_name(word: Str) -> Name { Name.of(word) else fail Refusal.bad }

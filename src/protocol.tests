@@ -1,6 +1,15 @@
 expect parse("GARMENT coat 5000 3000 500")
   == :manage(:add_garment(Garment { name: "coat", price: 5000, floor: 3000, drop: 500 }))
 
+expect parse("SET suit 10 jacket trousers") is :manage(:add_bundle(Bundle { kind: :withdrawn, .. }))
+
+expect parse("BUNDLE winter 10 coat hat") == :manage(:add_bundle(Bundle {
+  name: "winter",
+  kind: :repriced,
+  percent_off: 10,
+  garment_names: ["coat", "hat"],
+}))
+
 test "a malformed argument is refused" {
   line = each(
     "SELLER",
@@ -12,6 +21,9 @@ test "a malformed argument is refused" {
     "GARMENT coat 1000000000001 0 1",
     "GARMENT coat 99999999999999999999 0 1",
     "GARMENT Coat! 5000 3000 500",
+    "BUNDLE winter",
+    "BUNDLE winter 101 coat hat",
+    "SET suit 10 jacket Trousers",
   )
   expect parse(line) fails :bad
 }

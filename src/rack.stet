@@ -1,21 +1,149 @@
-// The seller's rack: its garments and their prices.
+// The seller's rack: its garments and bundles, their prices, and which garments have been sold.
 import server/store
+import ./garment_set { GarmentSet, max_garments, overlap }
 import ./refusal { Refusal }
-import ./terms { Cents, Name }
+import ./terms { Cents, Name, Percent, Price }
 
-pub const max_garments = 64
+// Each bundle can double the time that it takes to pick the winners.
+pub const max_bundles = 20
 
 // `price` is what the next tick will ask, and `drop` is how far it falls after each tick.
 pub data Garment { name: Name, price: Cents, floor: Cents, drop: Cents } where floor <= price
 
-pub type Rack { pub readonly garments: List<Garment> = [] } where garments.size <= max_garments
+// What happens to a bundle when some of its garments are sold.
+pub type BundleKind =
+  | repriced   // The rest are offered at the same discount, while there are at least two.
+  | withdrawn  // It's no longer offered, as suits a jacket with matching trousers.
+
+pub data Bundle { name: Name, kind: BundleKind, percent_off: Percent, garment_names: List<Name> }
+
+data StockedBundle { name: Name, kind: BundleKind, percent_off: Percent, garments: GarmentSet }
+
+// A garment or a bundle at one tick's price. Only the rack makes these.
+pub type Offer {
+  pub readonly name: Name,
+  pub readonly garments: GarmentSet,
+  pub readonly price: Price,
+  pub readonly floor: Price,
+}
+  claim @garments != 0 and @floor <= @price
+
+// A sold garment keeps its position, so that a GarmentSet never changes its meaning.
+pub type Rack {
+  pub readonly garments: List<Garment> = [],
+  bundles: List<StockedBundle> = [],
+  pub readonly sold: GarmentSet = 0,
+} where garments.size <= max_garments and bundles.size <= max_bundles
 
 pub Rack is store.Row
 
 pub fn Rack.new() -> Rack { Rack {} }
 
+// ## Stocking
+
 pub fn Rack.add_garment(edit self, garment: Garment) {
-  if @garments.any(other => other.name == garment.name) { fail Refusal.exists }
+  @check_name_is_free(garment.name)
   if @garments.size >= max_garments { fail Refusal.full }
   @garments.push(garment)
+}
+
+pub fn Rack.add_bundle(edit self, bundle: Bundle) {
+  @check_name_is_free(bundle.name)
+  if @bundles.size >= max_bundles { fail Refusal.full }
+  var garments: GarmentSet = 0
+  for name in bundle.garment_names {
+    position = @garments.find_where(garment => garment.name == name) else fail Refusal.missing
+    if garment_set.has(garments, position) { fail Refusal.bad }
+    garments |= garment_set.only(position)
+  }
+
+  if garments.count_ones() < 2 { fail Refusal.bad }
+  if overlap(garments, @sold) { fail Refusal.sold }
+  Bundle { name, kind, percent_off, .. } = bundle
+  @bundles.push(StockedBundle { name, kind, percent_off, garments })
+}
+
+fn Rack.check_name_is_free(self, name: Name) {
+  if @garments.any(garment => garment.name == name) { fail Refusal.exists }
+  if @bundles.any(bundle => bundle.name == name) { fail Refusal.exists }
+}
+
+// ## Prices
+
+// The least that the seller will take for these garments together.
+pub spec fn Rack.floor_of(self, set: GarmentSet) -> Int {
+  range_list(0, @garments.size)
+    .sum(at => if garment_set.has(set, at) { @garments[at].floor } else { 0 })
+}
+
+// Lists what can be claimed: the unsold garments, and then the bundles that are still offered.
+pub fn Rack.offers(self) -> List<Offer> {
+  claim every offer in result {
+    not overlap(offer.garments, @sold) and offer.floor == @floor_of(offer.garments)
+  }
+
+  var offers = List<Offer>()
+  for position, garment in @garments {
+    garments = garment_set.only(position)
+    if not overlap(garments, @sold) { offers.push(@offer(garment.name, garments, 0)) }
+  }
+
+  for bundle in @bundles {
+    unsold = bundle.garments & ~@sold
+    is_offered = match bundle.kind {
+      :repriced => unsold.count_ones() >= 2
+      :withdrawn => unsold == bundle.garments and unsold != 0
+    }
+
+    if is_offered { offers.push(@offer(bundle.name, unsold, bundle.percent_off)) }
+  }
+
+  offers
+}
+
+// A discount is rounded down to a whole cent, and stops at the floor.
+fn Rack.offer(self, name: Name, garments: GarmentSet, percent_off: Percent) -> Offer {
+  proved require garments != 0
+  claim result.garments == garments and result.floor == @floor_of(garments)
+
+  var full_price = 0, floor = 0
+  for position, garment in @garments {
+    if garment_set.has(garments, position) {
+      full_price += garment.price
+      floor += garment.floor
+    }
+  }
+
+  discount = full_price * percent_off / 100
+  Offer { name, garments, price: max(full_price - discount, floor), floor }
+}
+
+pub fn Rack.lower_prices(edit self) {
+  claim @sold == old @sold and @garments.size == old @garments.size
+  claim every at in 0..@garments.size {
+    @garments[at].floor == (old @garments)[at].floor
+      and @garments[at].price <= (old @garments)[at].price
+  }
+
+  for edit garment in @garments {
+    garment.price = max(garment.price - garment.drop, garment.floor)
+  }
+}
+
+// ## Selling
+
+pub fn Rack.sell(edit self, garments: GarmentSet) {
+  proved require not overlap(garments, @sold)
+  claim @sold == old @sold | garments
+
+  @sold |= garments
+}
+
+pub fn Rack.names_of(self, set: GarmentSet) -> List<Name> {
+  var names = List<Name>()
+  for position, garment in @garments {
+    if garment_set.has(set, position) { names.push(garment.name) }
+  }
+
+  names
 }

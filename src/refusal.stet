@@ -6,6 +6,8 @@ pub type Refusal =
   | throttled  // This address has tried too many wrong tokens.
   | denied     // The client isn't signed in as someone who may do that.
   | exists     // Something on this rack already has that name.
+  | missing    // There's no such garment.
+  | sold       // A garment in the new bundle has been sold.
   | full       // The rack has no room for another.
 
 // A client that sends an unknown command may be speaking another protocol, so its later lines

@@ -62,6 +62,7 @@ fn Session.respond(
 fn manage(command: protocol.SellerCommand) {
   database.change(rules.no_caller(), (state, _) => match command {
     :add_garment(garment) => state.rack.add_garment(garment)
+    :add_bundle(bundle) => state.rack.add_bundle(bundle)
   })
 }
 

@@ -1,0 +1,12 @@
+// A set of one rack's garments, with a bit for each position on the rack.
+
+pub const max_garments = 64
+
+pub type GarmentSet = u64
+pub type Position = Int where 0 <= it < max_garments
+
+pub fn only(position: Position) -> GarmentSet { u64(1) << position }
+
+pub fn has(set: GarmentSet, position: Position) -> Bool { (set >> position) & 1 == 1 }
+
+pub fn overlap(a: GarmentSet, b: GarmentSet) -> Bool { a & b != 0 }
