@@ -1,4 +1,5 @@
 // SELLER_TOKEN=… BUYER_TOKENS=ann:…,bo:… sale --listen HOST:PORT [--data DIR]
+//   [--tick 1s] [--lag 500ms]
 //
 // A server for live clothing sales with falling prices. README.md describes its protocol.
 import cli
@@ -6,14 +7,22 @@ import net
 import system
 import tasks
 import server/listener
+import server/rules
 import server/saved_state
 import ./access
+import ./auction { Timing }
+import ./auctioneer
 import ./state { database }
 import ./talk
 
+type TickLength = Duration where 50ms <= it <= 1m
+type Lag = Duration where 0s <= it <= 10s
+
 data Options is cli.Cli {
-  listen: net.Address,  // where clients connect
-  data: cli.File?,      // the folder that holds the rack and the sales (data by default)
+  listen: net.Address,    // where clients connect
+  data: cli.File?,        // the folder that holds the rack and the sales (data by default)
+  tick: TickLength = 1s,  // how long each price is shown
+  lag: Lag = 500ms,       // how much longer it can be quoted, to allow for a buyer's round trip
 }
 
 fn run_listener(address: net.Address, tokens: access.Tokens) {
@@ -24,6 +33,7 @@ fn run_listener(address: net.Address, tokens: access.Tokens) {
     port => Console.line("listening on {address.line_with_port(port)}"),
     connection => talk.handle_connection(edit connection, tokens),
     talk.send_goodbye,
+    background: auctioneer.run,
   )
   if not has_listened { tasks.quit(1) }
 }
@@ -36,6 +46,8 @@ fn main() {
   tokens = access.read_tokens()
   data: Path = options.data?.path() else "data"
   with saved_state.Store = database.open_in(data, saved_state.Options {}) {
+    timing = Timing { tick: options.tick, lag: options.lag }
+    database.change(rules.no_caller(), (state, _) => state.set_up(timing))
     database.upkeep().run(() => run_listener(options.listen, tokens))
   }
 }

@@ -1,5 +1,7 @@
 // These tests run the real main on a simulated network, disk and clock.
-import server/scenarios { checkpoint, close, kill, power_loss, start, write_bytes }
+import server/scenarios {
+  checkpoint, close, kill, power_loss, send_sigterm, start, wait, write_bytes, write_bytes_until,
+}
 
 with scenarios
 
@@ -31,6 +33,91 @@ fn reconnect(name: Str) {
   sign_in(name)
 }
 
+// Returns what has arrived on the connection, or arrives in the next 100 ms.
+fn receive(connection: Str) -> Text { write_bytes(connection, "", 100ms).bytes().utf8_lossy() }
+
+// Reads until `expected` has arrived, and returns all that did.
+fn receive_until(connection: Str, expected: Str) -> Text {
+  write_bytes_until(connection, "", 10s, reply => reply.contains(expected)).bytes().utf8_lossy()
+}
+
+fn stock(lines: [Str]) {
+  sign_in("seller")
+  for line in lines { expect send("seller", line) == "OK" }
+}
+
+test "prices fall to the floor on every screen" {
+  with_server(() => {
+    stock(["GARMENT coat 5000 4200 500", "GARMENT hat 1000 100 100", "SET pair 10 coat hat"])
+    paused = "PAUSED 3\nOFFER coat 5000 coat\nOFFER hat 1000 hat\nOFFER pair 5400 coat hat"
+    for screen in ["a", "b"] { expect send(screen, "WATCH") == "OK\n{paused}" }
+
+    expect send("seller", "START") == "OK"
+    wait(2s)
+    for screen in ["a", "b"] {
+      expect receive(screen) == """
+        TICK 1 3
+        OFFER coat 5000 coat
+        OFFER hat 1000 hat
+        OFFER pair 5400 coat hat
+        TICK 2 3
+        OFFER coat 4500 coat
+        OFFER hat 900 hat
+        OFFER pair 4860 coat hat
+        TICK 3 3
+        OFFER coat 4200 coat
+        OFFER hat 800 hat
+        OFFER pair 4500 coat hat
+
+        """
+    }
+  })
+}
+
+test "a pause stops the prices, and a quiet watcher stays connected" {
+  with_server(() => {
+    stock([])
+    expect send("seller", "START") == "ERR empty"
+    for line in ["GARMENT coat 5000 0 500", "START", "PAUSE"] {
+      expect send("seller", line) == "OK"
+    }
+
+    expect send("screen", "WATCH") == "OK\nTICK 1 1\nOFFER coat 5000 coat"
+    wait(6m)
+    expect receive("screen") == "PAUSED 1\nOFFER coat 4500 coat\n"
+    expect receive("seller") == "BYE idle\n"
+
+    reconnect("seller")
+    expect send("seller", "START") == "OK"
+    expect receive("screen") == "TICK 2 1\nOFFER coat 4500 coat\n"
+  })
+}
+
+test "after a restart the sale is paused, and its prices and tick numbers carry on" {
+  with_server(() => {
+    stock(["GARMENT coat 5000 0 500", "START"])
+    wait(1s)
+    power_loss()
+    start([])
+    wait(5s)
+    expect send("screen", "WATCH") == "OK\nPAUSED 1\nOFFER coat 4000 coat"
+    reconnect("seller")
+    expect send("seller", "START") == "OK"
+    expect receive("screen") == "TICK 3 1\nOFFER coat 4000 coat\n"
+  })
+}
+
+test "a shutdown doesn't wait for watchers" {
+  with_server(() => {
+    stock(["GARMENT coat 5000 0 500", "START"])
+    _ = send("screen", "WATCH")
+    since = checkpoint()
+    send_sigterm()
+    expect since.exit_codes() == [0] and checkpoint().at - since.at < 1000
+    expect receive_until("screen", "BYE").ends_with("BYE stopping\n")
+  })
+}
+
 test "a garment stays on the rack through a power failure" {
   with_server(() => {
     sign_in("seller")
@@ -46,7 +133,13 @@ test "only the seller runs the sale" {
   with_server(() => {
     sign_in("ann")
     for client in ["ann", "visitor"] {
-      for line in ["GARMENT coat 5000 3000 500", "BUNDLE b 5 coat hat", "SET s 5 coat hat"] {
+      for line in [
+        "GARMENT coat 5000 3000 500",
+        "BUNDLE b 5 coat hat",
+        "SET s 5 coat hat",
+        "START",
+        "PAUSE",
+      ] {
         expect send(client, line) == "ERR denied"
       }
     }

@@ -3,22 +3,34 @@ import ./rack { Bundle, BundleKind, Garment }
 import ./refusal { Refusal }
 import ./terms { Cents, Name, Percent }
 
-pub type Request = sign_in_seller(token: Text) | sign_in_buyer(token: Text) | manage(SellerCommand)
+pub type Request =
+  | watch
+  | sign_in_seller(token: Text)
+  | sign_in_buyer(token: Text)
+  | manage(SellerCommand)
 
-pub type SellerCommand = add_garment(Garment) | add_bundle(Bundle)
+pub type SellerCommand = add_garment(Garment) | add_bundle(Bundle) | start | pause
 
 pub fn parse(line: [u8]) -> Request fails Refusal {
   words = (line.utf8() else fail Refusal.unknown).words().list()
   command = words.first() else fail Refusal.unknown
   arguments = words[1..]
   match command {
+    "WATCH" => without_arguments(:watch, arguments)
     "SELLER" => :sign_in_seller(only_word(arguments))
     "BUYER" => :sign_in_buyer(only_word(arguments))
     "GARMENT" => :manage(:add_garment(parse_garment(arguments)))
     "BUNDLE" => :manage(:add_bundle(parse_bundle(:repriced, arguments)))
     "SET" => :manage(:add_bundle(parse_bundle(:withdrawn, arguments)))
+    "START" => without_arguments(:manage(:start), arguments)
+    "PAUSE" => without_arguments(:manage(:pause), arguments)
     else => fail Refusal.unknown
   }
+}
+
+fn without_arguments(take request: Request, arguments: [Str]) -> Request {
+  if not arguments.is_empty() { fail Refusal.bad }
+  request
 }
 
 fn only_word(arguments: [Str]) -> Text {

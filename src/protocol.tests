@@ -12,6 +12,7 @@ expect parse("BUNDLE winter 10 coat hat") == :manage(:add_bundle(Bundle {
 
 test "a malformed argument is refused" {
   line = each(
+    "START now",
     "SELLER",
     "BUYER two words",
     "GARMENT coat 5000 3000",

@@ -24,15 +24,15 @@ pub type Offer {
   pub readonly name: Name,
   pub readonly garments: GarmentSet,
   pub readonly price: Price,
-  pub readonly floor: Price,
 }
-  claim @garments != 0 and @floor <= @price
+  claim @garments != 0
 
 // A sold garment keeps its position, so that a GarmentSet never changes its meaning.
 pub type Rack {
   pub readonly garments: List<Garment> = [],
   bundles: List<StockedBundle> = [],
   pub readonly sold: GarmentSet = 0,
+  pub readonly last_tick: Int = 0,  // Ticks count from 1, and no number is used twice.
 } where garments.size <= max_garments and bundles.size <= max_bundles
 
 pub Rack is store.Row
@@ -79,7 +79,7 @@ pub spec fn Rack.floor_of(self, set: GarmentSet) -> Int {
 // Lists what can be claimed: the unsold garments, and then the bundles that are still offered.
 pub fn Rack.offers(self) -> List<Offer> {
   claim every offer in result {
-    not overlap(offer.garments, @sold) and offer.floor == @floor_of(offer.garments)
+    not overlap(offer.garments, @sold) and offer.price >= @floor_of(offer.garments)
   }
 
   var offers = List<Offer>()
@@ -104,7 +104,7 @@ pub fn Rack.offers(self) -> List<Offer> {
 // A discount is rounded down to a whole cent, and stops at the floor.
 fn Rack.offer(self, name: Name, garments: GarmentSet, percent_off: Percent) -> Offer {
   proved require garments != 0
-  claim result.garments == garments and result.floor == @floor_of(garments)
+  claim result.garments == garments and result.price >= @floor_of(garments)
 
   var full_price = 0, floor = 0
   for position, garment in @garments {
@@ -115,22 +115,34 @@ fn Rack.offer(self, name: Name, garments: GarmentSet, percent_off: Percent) -> O
   }
 
   discount = full_price * percent_off / 100
-  Offer { name, garments, price: max(full_price - discount, floor), floor }
+  Offer { name, garments, price: max(full_price - discount, floor) }
 }
 
-pub fn Rack.lower_prices(edit self) {
+// Returns the next tick's number and offers, and lowers the prices for the tick after it.
+pub fn Rack.issue_tick(edit self) -> (Int, List<Offer>) {
+  claim result.0 == @last_tick and @last_tick == old @last_tick + 1
+  claim every offer in result.1 {
+    not overlap(offer.garments, @sold) and offer.price >= (old self).floor_of(offer.garments)
+  }
+
   claim @sold == old @sold and @garments.size == old @garments.size
   claim every at in 0..@garments.size {
     @garments[at].floor == (old @garments)[at].floor
       and @garments[at].price <= (old @garments)[at].price
   }
 
+  offers = @offers()
   for edit garment in @garments {
     garment.price = max(garment.price - garment.drop, garment.floor)
   }
+
+  @last_tick += 1
+  (@last_tick, offers)
 }
 
 // ## Selling
+
+pub fn Rack.is_sold_out(self) -> Bool { @sold.count_ones() == @garments.size }
 
 pub fn Rack.sell(edit self, garments: GarmentSet) {
   proved require not overlap(garments, @sold)

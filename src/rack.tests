@@ -19,9 +19,9 @@ fn Rack.listing(self) -> Text {
 test "prices fall by their drop, and stop at the floor" {
   var rack = sample_rack()
   expect rack.listing() == "coat 5000, hat 1005, scarf 2000, winter 7205, outfit 6404"
-  rack.lower_prices()
+  _ = rack.issue_tick()
   expect rack.listing() == "coat 4100, hat 905, scarf 1900, winter 6215, outfit 5524"
-  for _ in 0..100 { rack.lower_prices() }
+  for _ in 0..100 { _ = rack.issue_tick() }
   expect rack.listing() == "coat 3000, hat 800, scarf 500, winter 4300, outfit 4300"
 }
 

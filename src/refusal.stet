@@ -8,6 +8,7 @@ pub type Refusal =
   | exists     // Something on this rack already has that name.
   | missing    // There's no such garment.
   | sold       // A garment in the new bundle has been sold.
+  | empty      // There's nothing left to sell.
   | full       // The rack has no room for another.
 
 // A client that sends an unknown command may be speaking another protocol, so its later lines

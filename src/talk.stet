@@ -7,23 +7,24 @@ import ./access { Role }
 import ./protocol
 import ./refusal { Refusal }
 import ./state { database }
+import ./watcher { Watcher }
 
 const max_line_size = 4_096
 
 pub const options: listener.Options = listener.Options {
   idle_timeout: 5m,
+  read_timeout: 30s,
   request_read_timeout: 30s,
   shutdown_timeout: 4s,
   files_per_connection: 0,
 }
 
-type Session { role: Role = :visitor }
+type Session { role: Role = :visitor, watcher: Watcher? = none }
 
 pub fn handle_connection(edit connection: listener.Connection, tokens: access.Tokens) {
   var session = Session {}
   loop {
-    connection.mark_idle()  // A shutdown doesn't wait for a connection that is between requests.
-    line = connection.read_line(max_line_size)
+    line = session.next_line(edit connection) else continue
     reply = session.respond(protocol.parse(line), connection.socket, tokens) catch e {
       match e {
         Refusal(reason) => {
@@ -41,6 +42,24 @@ pub fn handle_connection(edit connection: listener.Connection, tokens: access.To
   }
 }
 
+// A watcher is first sent what's new, and the result is none if there's more news before a line
+// arrives.
+fn Session.next_line(edit self, edit connection: listener.Connection) -> List<u8>? {
+  if edit @watcher is some(watcher) {
+    connection.idle_timeout = forever  // A watcher may only listen. TCP keepalive drops a dead one.
+    connection.send(watcher.catch_up(database.state()))
+    news = database.watch(state => watcher.is_behind(state)) catch _ {
+      fail listener.EndReason.aborted
+    }
+
+    connection.mark_idle()
+    return connection.read_line_or(max_line_size, news.key, () => news.is_due())
+  }
+
+  connection.mark_idle()  // A shutdown doesn't wait for a connection that is between requests.
+  connection.read_line(max_line_size)
+}
+
 fn Session.respond(
   edit self,
   request: protocol.Request,
@@ -48,6 +67,7 @@ fn Session.respond(
   tokens: access.Tokens,
 ) -> Text {
   match request {
+    :watch => if @watcher is none { @watcher = Watcher() }
     :sign_in_seller(token) => @role = tokens.sign_in_seller(socket, token)
     :sign_in_buyer(token) => @role = tokens.sign_in_buyer(socket, token)
     :manage(command) => {
@@ -60,9 +80,13 @@ fn Session.respond(
 }
 
 fn manage(command: protocol.SellerCommand) {
-  database.change(rules.no_caller(), (state, _) => match command {
-    :add_garment(garment) => state.rack.add_garment(garment)
-    :add_bundle(bundle) => state.rack.add_bundle(bundle)
+  database.change(rules.no_caller(), (state, _) => {
+    state.update(auction => match command {
+      :add_garment(garment) => auction.add_garment(garment)
+      :add_bundle(bundle) => auction.add_bundle(bundle)
+      :start => auction.start()
+      :pause => auction.pause()
+    })
   })
 }
 

@@ -1,0 +1,38 @@
+// The background task that moves the sale along on time.
+import tasks
+import server/rules
+import ./state { database }
+
+const retry_delay = 1s
+
+pub fn run() {
+  while not tasks.is_canceled() {
+    take_next_step() catch e {
+      if tasks.is_canceled() { return }
+      Log.line("the sale is held up: {e}")
+      _ = tasks.sleep(retry_delay)
+    }
+  }
+}
+
+// Advances the sale if that's due. Otherwise waits until it is, or until its time changes.
+fn take_next_step() {
+  due = database.state().auction().next_due()
+  time_left = due.map(time => time - Clock.monotonic()) else forever
+  if time_left <= 0s { return advance() }
+
+  news = database.watch(state => state.auction().next_due() != due)
+  _ = news.key.wait_until(time_left, () => news.is_due())
+}
+
+fn advance() {
+  next_tick = database.change(rules.no_caller(), (state, _) => {
+    number = state.auction().rack.last_tick + 1
+    state.update(auction => auction.advance(Clock.monotonic()))
+    number
+  })
+
+  database.change(rules.no_caller(), (state, _) => {
+    state.update(auction => auction.mark_shown(next_tick, Clock.monotonic()))
+  })
+}
