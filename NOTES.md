@@ -3,7 +3,7 @@
 ## Open questions
 SPEC.md is a short brief, so these were decided here. The owner may want them otherwise.
 - **Who may buy?** A claim is a promise to pay, so a buyer needs a token from the seller. Anyone may watch. The server records who owes what, and takes no payment.
-- **How long is the "brief moment"?** The first claim holds the prices, and claims are collected until the newest tick expires. So everyone who quotes a tick in time is in the same round, however slow their connection is.
+- **How long is the "brief moment"?** Once a tick that someone quoted has expired, prices hold, and claims are collected until the newest tick expires too. By default that's 1 to 2.5 seconds after the first claim. Timing it from the first claim's arrival would be quicker, but would favor a fast connection.
 - **Who wins a tie?** Buyers who quote the same price for the same garments draw lots, since taking the first to arrive would reward a fast connection.
 - **When is a bundle withdrawn, and when is it repriced?** The seller chooses for each bundle.
 - **What does a restart do?** Sales and the rack are kept. Claims that weren't settled are void, and the sale stays paused until the seller starts it, so that prices don't fall with nobody there.

@@ -1,27 +1,45 @@
-// The running sale: the rack, and the ticks that buyers may still quote. Nothing here waits or
-// reads a clock.
-import ./garment_set { overlap }
+// The running sale: the rack, the ticks that buyers may still quote, and the round of claims
+// that's being collected. Nothing here waits or reads a clock.
+//
+// Once a tick that someone quoted has expired, no more are issued, and the round is settled when
+// the last one expires. So a round is decided by what was quoted and not by when it arrived, and no
+// tick outlasts a sale.
+import sha256
+import ./garment_set { GarmentSet, overlap }
 import ./rack { Bundle, Garment, Offer, Rack }
 import ./refusal { Refusal }
+import ./terms { Name, Price }
+import ./winners { Bid, is_choice_from, takings }
 
 // A tick is on the screens for `tick`, and can be quoted for `lag` longer.
 pub data Timing { tick: Duration, lag: Duration }
 
 pub data Tick { number: Int, offers: Frozen<List<Offer>>, shown_at: MonotonicTime }
 
+// What a buyer says that they saw.
+pub data Quote { tick: Int, offer: Name, price: Price }
+
+pub type DrawKey = List<u8> where it.size == 32
+
 pub type Auction {
+  draw_key: DrawKey,
   pub readonly timing: Timing,
   pub readonly rack: Rack,
   pub readonly is_running: Bool = false,
   pub readonly ticks: List<Tick> = [],  // The oldest is first.
+  pub readonly bids: List<Bid> = [],    // Only the best for each set of garments is kept.
+  earliest_quoted: Int? = none,         // The oldest tick that was quoted in this round.
 }
+  claim every bid in @bids { not overlap(bid.garments, @rack.sold) }
   // A tick that can be quoted was issued, and offers nothing that has been sold.
   claim every tick in @ticks {
-    tick.number <= @rack.last_tick
+    1 <= tick.number <= @rack.last_tick
       and every offer in tick.offers.value { not overlap(offer.garments, @rack.sold) }
   }
 
-pub fn Auction.new(timing: Timing, take rack: Rack) -> Auction { Auction { timing, rack } }
+pub fn Auction.new(timing: Timing, take rack: Rack, take draw_key: DrawKey) -> Auction {
+  Auction { draw_key, timing, rack }
+}
 
 fn Timing.expiry_of(self, tick: Tick) -> MonotonicTime { tick.shown_at + @tick + @lag }
 
@@ -39,21 +57,171 @@ pub fn Auction.start(edit self) {
 // The ticks that are already out can still be quoted until they expire.
 pub fn Auction.pause(edit self) { @is_running = false }
 
+// ## Claims
+
+pub spec fn Auction.is_live(self, tick: Tick, now: MonotonicTime) -> Bool {
+  now < tick.shown_at + @timing.tick + @timing.lag
+}
+
+// Whether a tick that hasn't expired made this offer, for these garments and at this price.
+pub spec fn Auction.is_on_offer(
+  self,
+  quote: Quote,
+  garments: GarmentSet,
+  now: MonotonicTime,
+) -> Bool {
+  any tick in @ticks {
+    tick.number == quote.tick and @is_live(tick, now) and any offer in tick.offers.value {
+      offer.name == quote.offer and offer.price == quote.price and offer.garments == garments
+    }
+  }
+}
+
+// Whether one of the bids pays at least this much for the same garments.
+pub spec fn is_matched(bids: [Bid], garments: GarmentSet, price: Int) -> Bool {
+  any bid in bids { bid.garments == garments and bid.price >= price }
+}
+
+// Enters a buyer's claim in this round. Repeating one changes nothing.
+pub fn Auction.place_bid(edit self, buyer: Name, quote: Quote, now: MonotonicTime) {
+  // A claim is taken exactly when it quotes what's on offer.
+  claim every garments: GarmentSet {
+    if (old self).is_on_offer(quote, garments, now) { succeeds }
+  }
+
+  claim if succeeds {
+    any bid in @bids {
+      (old self).is_on_offer(quote, bid.garments, now) and bid.price >= quote.price
+    }
+  }
+
+  claim if fails { identical(self, old self) }
+  claim if not 1 <= quote.tick <= old @rack.last_tick { fails }
+
+  // The only bid that can be added is this buyer's, just as they quoted it.
+  claim every bid in @bids {
+    (old @bids).has(bid)
+      or (bid.buyer == buyer
+        and bid.tick == quote.tick
+        and bid.offer == quote.offer
+        and bid.price == quote.price
+        and (old self).is_on_offer(quote, bid.garments, now))
+  }
+
+  // A bid is only dropped for one that pays at least as much.
+  claim every bid in old @bids { is_matched(@bids, bid.garments, bid.price) }
+
+  garments = @garments_quoted(quote, now)
+  Quote { tick, offer, price } = quote
+  bid = Bid { buyer, tick, offer, garments, price, draw: @draw(buyer, garments) }
+  @earliest_quoted = min(@earliest_quoted else tick, tick)
+  at = @bids.find_where(rival => rival.garments == garments) else return @bids.push(bid)
+  rival = @bids[at]
+  if price > rival.price or (price == rival.price and bid.draw > rival.draw) { @bids[at] = bid }
+}
+
+fn Auction.garments_quoted(self, quote: Quote, now: MonotonicTime) -> GarmentSet {
+  claim if succeeds {
+    @is_on_offer(quote, result, now) and result != 0 and not overlap(result, @rack.sold)
+  }
+
+  claim every garments: GarmentSet {
+    if @is_on_offer(quote, garments, now) { succeeds }
+  }
+
+  for tick in @ticks {
+    if tick.number != quote.tick or now >= @timing.expiry_of(tick) { continue }
+    for offer in tick.offers.value {
+      if offer.name == quote.offer and offer.price == quote.price { return offer.garments }
+    }
+  }
+
+  fail @why_not_on_offer(quote, now)
+}
+
+fn Auction.why_not_on_offer(self, quote: Quote, now: MonotonicTime) -> Refusal {
+  if quote.tick < 1 or quote.tick > @rack.last_tick { return :unissued }
+  tick = @ticks.first_where(tick => tick.number == quote.tick) else return :expired
+  if now >= @timing.expiry_of(tick) { return :expired }
+  if tick.offers.value.any(offer => offer.name == quote.offer) { :price } else { :missing }
+}
+
+// A buyer's lot in a tie. They can't predict it, or draw again by claiming again. The same garments
+// are never in two rounds, since a claim only loses if one of its garments is sold.
+fn Auction.draw(self, buyer: Name, garments: GarmentSet) -> u64 {
+  digest = sha256.hmac(@draw_key, "{garments} {buyer}").to_send()
+  digest.be64(0) else panic("a digest has 32 bytes")
+}
+
 // ## Time
 
 // Returns when `advance` next has something to do, or none if that's up to the seller.
 pub fn Auction.next_due(self) -> MonotonicTime? {
-  newest = @ticks.last() else return if @is_running { MonotonicTime.distant_past() } else { none }
-  if @is_running { newest.shown_at + @timing.tick } else { @timing.expiry_of(newest) }
+  if @next_tick_time() is some(time) { return time }
+  @timing.expiry_of(try @ticks.last())
 }
 
-// Does whatever is due. However late it's called, prices fall by one step at most.
-pub fn Auction.advance(edit self, now: MonotonicTime) {
+// Returns none while the sale is paused, or its prices are held for the end of a round.
+fn Auction.next_tick_time(self) -> MonotonicTime? {
+  is_held = @earliest_quoted is some(number) and not @ticks.any(tick => tick.number == number)
+  if is_held or not @is_running { return none }
+  newest = @ticks.last() else return MonotonicTime.distant_past()
+  newest.shown_at + @timing.tick
+}
+
+// Does whatever is due, and returns the winners if that settles a round. However late it's called,
+// prices fall by one step at most.
+pub fn Auction.advance(edit self, now: MonotonicTime) -> List<Bid> {
+  // The winners are bids that were placed. No two share a garment, none has one that was already
+  // sold, and all of theirs are sold from now on.
+  claim is_choice_from(result, old @bids)
+  claim every winner in result {
+    not overlap(winner.garments, old @rack.sold) and winner.garments & ~@rack.sold == 0
+  }
+
+  claim old @rack.sold & ~@rack.sold == 0
+
+  // A round stays open until all of its ticks have expired, and then nothing would bring in more.
+  spec is_over = every tick in old @ticks { not (old self).is_live(tick, now) }
+
+  claim if not is_over { result.is_empty() and @bids == old @bids }
+  claim if is_over {
+    @bids.is_empty() and every other: List<Bid> {
+      if is_choice_from(other, old @bids) { takings(other) <= takings(result) }
+    }
+  }
+
+  // No tick is dropped early, and a new one asks at least the floor for everything.
+  claim every tick in old @ticks {
+    if @is_live(tick, now) { @ticks.has(tick) }
+  }
+
+  claim every tick in @ticks {
+    (old @ticks).has(tick)
+      or (tick.number > old @rack.last_tick and every offer in tick.offers.value {
+        offer.price >= (old @rack).floor_of(offer.garments)
+      })
+  }
+
   @ticks.retain(tick => now < @timing.expiry_of(tick))
-  if @is_running and @next_due() is some(due) and now >= due {
+  winning_bids = if @ticks.is_empty() { @settle() } else { [] }
+  if @next_tick_time() is some(time) and now >= time {
     (number, offers) = @rack.issue_tick()
     @ticks.push(Tick { number, offers: Frozen.of(offers), shown_at: now })
   }
+
+  winning_bids
+}
+
+fn Auction.settle(edit self) -> List<Bid> {
+  proved require @ticks.is_empty()
+
+  winning_bids = winners.pick(@bids)
+  @bids.clear()
+  @earliest_quoted = none
+  for winner in winning_bids { @rack.sell(winner.garments) }
+  if @rack.is_sold_out() { @is_running = false }
+  winning_bids
 }
 
 // A tick is only shown once it has been saved. Its time starts again then, so that a slow disk

@@ -47,7 +47,7 @@ fn main() {
   data: Path = options.data?.path() else "data"
   with saved_state.Store = database.open_in(data, saved_state.Options {}) {
     timing = Timing { tick: options.tick, lag: options.lag }
-    database.change(rules.no_caller(), (state, _) => state.set_up(timing))
+    database.change(rules.no_caller(), (state, _) => state.set_up(timing, Random.bytes(32)))
     database.upkeep().run(() => run_listener(options.listen, tokens))
   }
 }

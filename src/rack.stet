@@ -27,12 +27,14 @@ pub type Offer {
 }
   claim @garments != 0
 
+type TickCount = Int where it >= 0
+
 // A sold garment keeps its position, so that a GarmentSet never changes its meaning.
 pub type Rack {
   pub readonly garments: List<Garment> = [],
   bundles: List<StockedBundle> = [],
   pub readonly sold: GarmentSet = 0,
-  pub readonly last_tick: Int = 0,  // Ticks count from 1, and no number is used twice.
+  pub readonly last_tick: TickCount = 0,  // Ticks count from 1, and no number is used twice.
 } where garments.size <= max_garments and bundles.size <= max_bundles
 
 pub Rack is store.Row

@@ -1,7 +1,7 @@
 // The server's state, and the rules that every change to it has to follow.
 import server/saved_state
 import server/store
-import ./auction { Auction, Timing }
+import ./auction { Auction, DrawKey, Timing }
 import ./messages
 import ./rack { Rack }
 
@@ -29,8 +29,8 @@ pub State is saved_state.Stored {
 }
 
 // This has to be the first change after a start.
-pub fn State.set_up(edit self, timing: Timing) {
-  auction = Auction(timing, @rack)
+pub fn State.set_up(edit self, timing: Timing, draw_key: DrawKey) {
+  auction = Auction(timing, @rack, draw_key)
   @screens.insert(only_row, Screen { version: 1, board: messages.board(auction) })
   @auctions.insert(only_row, auction)
 }

@@ -84,6 +84,7 @@ fn garments_wanted_after(bids: [Bid]) -> List<GarmentSet> {
 fn most_from(bids: [Bid], wanted_after: [GarmentSet], at: Size, taken: GarmentSet) -> Int {
   proved require covers_later_bids(wanted_after, bids)
   claim result == most(bids, at, taken)
+  claim terminates
 
   bid = bids.get(at) else return 0
   if overlap(bid.garments, taken) { return most_from(bids, wanted_after, at + 1, taken) }
