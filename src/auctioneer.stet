@@ -28,7 +28,7 @@ fn take_next_step() {
 fn advance() {
   next_tick = database.change(rules.no_caller(), (state, _) => {
     number = state.auction().rack.last_tick + 1
-    state.update(auction => { _ = auction.advance(Clock.monotonic()) })
+    state.advance(Clock.monotonic())
     number
   })
 

@@ -1,4 +1,5 @@
 // These tests run the real main on a simulated network, disk and clock.
+import tasks
 import server/scenarios {
   checkpoint, close, kill, power_loss, send_sigterm, start, wait, write_bytes, write_bytes_until,
 }
@@ -71,6 +72,87 @@ test "prices fall to the floor on every screen" {
 
         """
     }
+  })
+}
+
+const winter_rack = [
+  "GARMENT coat 5000 3000 500",
+  "GARMENT hat 1000 500 100",
+  "GARMENT scarf 2000 1000 100",
+  "BUNDLE winter 10 coat hat scarf",
+  "SET pair 0 coat hat",
+]
+
+// Signs in the buyers, and starts the sale. Tick 1 is 100 ms old when this returns.
+fn start_winter_sale() {
+  stock(winter_rack)
+  for name in ["ann", "bo", "cy"] { sign_in(name) }
+  expect send("seller", "START") == "OK"
+}
+
+fn sold_lines(text: Str) -> List<Text> {
+  text.lines().filter(line => line.starts_with("SOLD")).map(line => line)
+}
+
+test "everyone sees the same winner, a repriced bundle and a withdrawn set, even if they come late" {
+  with_server(() => {
+    start_winter_sale()
+    _ = send("early", "WATCH")
+    _ = send("ann", "WATCH")
+    expect send("ann", "CLAIM 1 coat 5000") == "OK"
+
+    news = """
+      SOLD 1 ann 1 coat 5000 coat
+      TICK 3 3
+      OFFER hat 800 hat
+      OFFER scarf 1800 scarf
+      OFFER winter 2340 hat scarf
+      """
+    for screen in ["early", "ann"] { expect receive_until(screen, "TICK 3").ends_with("{news}\n") }
+    expect send("late", "WATCH") == "OK\n{news}"
+    expect send("bo", "CLAIM 2 coat 4500") == "ERR expired"
+    expect send("bo", "CLAIM 3 pair 4800") == "ERR missing"
+  })
+}
+
+test "a claim is refused unless a buyer quotes a live tick's price" {
+  with_server(() => {
+    start_winter_sale()
+    for client in ["visitor", "seller"] { expect send(client, "CLAIM 1 coat 5000") == "ERR denied" }
+    expect send("ann", "CLAIM 2 coat 4500") == "ERR unissued"
+    expect send("ann", "CLAIM 1 coat 4500") == "ERR price"
+    wait(1s)
+    expect send("ann", "CLAIM 1 coat 5000") == "ERR expired"
+    wait(5s)
+    expect sold_lines(send("screen", "WATCH")).is_empty()
+  })
+}
+
+test "buyers who claim at once are settled for the most money, whatever order they arrive in" {
+  with_server(() => {
+    start_winter_sale()
+    claims = [
+      ("ann", "CLAIM 1 winter 7200"),
+      ("bo", "CLAIM 1 pair 6000"),
+      ("cy", "CLAIM 1 scarf 2000"),
+    ]
+    replies = simulate(only: [], () => tasks.map(claims, ((name, line)) => send(name, line)))
+    expect replies == ["OK", "OK", "OK"]
+    wait(3s)
+    expect send("screen", "WATCH")
+      == "OK\nSOLD 1 bo 1 pair 6000 coat hat\nSOLD 2 cy 1 scarf 2000 scarf\nPAUSED 0"
+  })
+}
+
+test "of buyers who claim one garment at once, exactly one gets it" {
+  with_server(() => {
+    start_winter_sale()
+    simulate(only: [], () => {
+      _ = tasks.map(["ann", "bo", "cy"], name => send(name, "CLAIM 1 coat 5000"))
+      wait(3s)
+    })
+
+    expect sold_lines(send("screen", "WATCH")) is [line] and line.ends_with(" 1 coat 5000 coat")
   })
 }
 

@@ -1,6 +1,11 @@
 // Words what the server tells the audience. A floor is never shown.
 import ./auction { Auction }
 import ./rack { Offer, Rack }
+import ./sales { Sale }
+
+pub fn sold(number: Int, sale: Sale) -> Text {
+  "SOLD {number} {sale.buyer} {sale.tick} {sale.offer} {sale.price} {sale.garments.join(" ")}\n"
+}
 
 // The whole of what's on offer, under the newest tick if one can be quoted.
 pub fn board(auction: Auction) -> Text {

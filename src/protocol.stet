@@ -1,12 +1,14 @@
 // Parses a client's line into a request. README.md describes the protocol.
+import ./auction { Quote }
 import ./rack { Bundle, BundleKind, Garment }
 import ./refusal { Refusal }
-import ./terms { Cents, Name, Percent }
+import ./terms { Cents, Name, Percent, Price }
 
 pub type Request =
   | watch
   | sign_in_seller(token: Text)
   | sign_in_buyer(token: Text)
+  | buy(Quote)
   | manage(SellerCommand)
 
 pub type SellerCommand = add_garment(Garment) | add_bundle(Bundle) | start | pause
@@ -19,6 +21,7 @@ pub fn parse(line: [u8]) -> Request fails Refusal {
     "WATCH" => without_arguments(:watch, arguments)
     "SELLER" => :sign_in_seller(only_word(arguments))
     "BUYER" => :sign_in_buyer(only_word(arguments))
+    "CLAIM" => :buy(parse_quote(arguments))
     "GARMENT" => :manage(:add_garment(parse_garment(arguments)))
     "BUNDLE" => :manage(:add_bundle(parse_bundle(:repriced, arguments)))
     "SET" => :manage(:add_bundle(parse_bundle(:withdrawn, arguments)))
@@ -36,6 +39,15 @@ fn without_arguments(take request: Request, arguments: [Str]) -> Request {
 fn only_word(arguments: [Str]) -> Text {
   [word] = arguments else fail Refusal.bad
   word
+}
+
+fn parse_quote(arguments: [Str]) -> Quote {
+  [tick, offer, price] = arguments else fail Refusal.bad
+  Quote {
+    tick: parse_number(tick),
+    offer: parse_name(offer),
+    price: Price.of(parse_number(price)) else fail Refusal.bad,
+  }
 }
 
 fn parse_garment(arguments: [Str]) -> Garment {

@@ -13,6 +13,9 @@ expect parse("BUNDLE winter 10 coat hat") == :manage(:add_bundle(Bundle {
 test "a malformed argument is refused" {
   line = each(
     "START now",
+    "CLAIM 1 coat",
+    "CLAIM -1 coat 50",
+    "CLAIM 1 coat 64000000000001",
     "SELLER",
     "BUYER two words",
     "GARMENT coat 5000 3000",

@@ -31,6 +31,7 @@ type TickCount = Int where it >= 0
 
 // A sold garment keeps its position, so that a GarmentSet never changes its meaning.
 pub type Rack {
+  pub readonly number: Int = 1,
   pub readonly garments: List<Garment> = [],
   bundles: List<StockedBundle> = [],
   pub readonly sold: GarmentSet = 0,

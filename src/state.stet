@@ -1,9 +1,12 @@
 // The server's state, and the rules that every change to it has to follow.
 import server/saved_state
 import server/store
-import ./auction { Auction, DrawKey, Timing }
+import ./auction { Auction, DrawKey, Quote, Timing }
 import ./messages
 import ./rack { Rack }
+import ./sales { Sale, Sales }
+import ./terms { Name }
+import ./winners { Bid }
 
 // The key of a table that has just one row.
 const only_row = 0
@@ -13,9 +16,10 @@ const only_row = 0
 pub data Screen { version: Int, board: Text }
 
 // The auction isn't saved, apart from a copy of its rack. So after a restart the sale is paused,
-// and every earlier tick has expired.
+// every earlier tick has expired, and the claims that weren't settled are void.
 pub type State {
   rack: Rack = Rack(),
+  pub readonly sales: Sales = store.Table(),
   auctions: store.Table<Int, Auction, store.Unsaved> = store.Table(),
   screens: store.Table<Int, Screen, store.Unsaved> = store.Table(),
 }
@@ -25,7 +29,17 @@ pub State is store.Tables
 pub const database = saved_state.Database<State>.new()
 
 pub State is saved_state.Stored {
-  fn rules(_before: State, _after: State, edit _tx: saved_state.Tx) {}
+  // This runs after every change, and nothing is saved if a rule is broken.
+  fn rules(before: State, after: State, edit tx: saved_state.Tx) {
+    tx.guard_rule(
+      "a sale is never changed or removed",
+      after.sales.all_old_rows(before.sales, _ => false),
+    )
+
+    floors_are_met =
+      after.sales.all_new_values(before.sales, sale => sale, sale => sale.covers_floor(before.rack))
+    tx.guard_rule("nothing is sold below its floor", floors_are_met)
+  }
 }
 
 // This has to be the first change after a start.
@@ -38,6 +52,27 @@ pub fn State.set_up(edit self, timing: Timing, draw_key: DrawKey) {
 pub fn State.auction(self) -> Auction { @auctions.get(only_row) else panic("set_up comes first") }
 
 pub fn State.screen(self) -> Screen { @screens.get(only_row) else panic("set_up comes first") }
+
+pub fn State.sales_before_this_rack(self) -> Int {
+  for row in @sales.all().reversed() {
+    if row.value().rack != @rack.number { return row.key() }
+  }
+
+  0
+}
+
+// A claim changes nothing that's saved or shown, so it's sealed until its round is settled.
+pub fn State.place_bid(edit self, buyer: Name, quote: Quote, now: MonotonicTime) {
+  edit auction = @auctions.get_to_edit(only_row) else panic("set_up comes first")
+  auction.place_bid(buyer, quote, now)
+}
+
+// Does whatever is due, and records any sales.
+pub fn State.advance(edit self, now: MonotonicTime) {
+  var winning_bids = List<Bid>()
+  @update(auction => { winning_bids = auction.advance(now) })
+  for winner in winning_bids { @sales.insert(@sales.size() + 1, Sale.of(winner, @rack)) }
+}
 
 // Edits the auction, and brings the saved rack and the screen up to date.
 pub fn State.update<E>(edit self, make_edit: fn(edit Auction) fails E) {

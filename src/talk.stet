@@ -1,4 +1,4 @@
-// Handles one connection. A command gets its reply only once its change is safely on disk.
+// Handles one connection. A client is only told of a garment, a tick or a sale once it's on disk.
 import error
 import net
 import server/listener
@@ -67,9 +67,16 @@ fn Session.respond(
   tokens: access.Tokens,
 ) -> Text {
   match request {
-    :watch => if @watcher is none { @watcher = Watcher() }
+    :watch => if @watcher is none { @watcher = Watcher(database.state()) }
     :sign_in_seller(token) => @role = tokens.sign_in_seller(socket, token)
     :sign_in_buyer(token) => @role = tokens.sign_in_buyer(socket, token)
+    :buy(quote) => {
+      :buyer(name) = @role else fail Refusal.denied
+      database.change(
+        rules.no_caller(),
+        (state, _) => state.place_bid(name, quote, Clock.monotonic()),
+      )
+    }
     :manage(command) => {
       if @role is not :seller { fail Refusal.denied }
       manage(command)

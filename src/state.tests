@@ -1,0 +1,41 @@
+// These tests break each of the store's rules on purpose, which the auction never does.
+import ./rack { Garment }
+import ./terms
+
+fn sale(garments: List<Name>, price: terms.Price, rack: Int = 1) -> Sale {
+  Sale { rack, buyer: "ann", tick: 1, offer: "any", price, garments }
+}
+
+fn state_with_coat_sold() -> State {
+  var state = State {}
+  for name in ["coat", "hat", "scarf"] {
+    state.rack.add_garment(Garment { name, price: 50, floor: 30, drop: 1 })
+  }
+
+  state.sales.insert(1, sale(["coat"], 50))
+  state
+}
+
+fn is_allowed(make_edit: fn(edit State)) -> Bool {
+  before = state_with_coat_sold()
+  var after = copy before, tx = saved_state.fake_tx("", Moment.epoch())
+  make_edit(edit after)
+  saved_state.run_rules(before, after, edit tx)
+  tx.broken_rule is none
+}
+
+test "nothing can be sold below its floor" {
+  expect is_allowed(state => state.sales.insert(2, sale(["hat", "scarf"], 60)))
+  expect not is_allowed(state => state.sales.insert(2, sale(["hat", "scarf"], 59)))
+}
+
+test "a sale can't be changed or removed" {
+  expect not is_allowed(state => state.sales.put(1, sale(["coat"], 51)))
+  expect not is_allowed(state => state.sales.remove(1))
+}
+
+test "a garment can't be sold twice, but its name can be used on another rack" {
+  state = state_with_coat_sold()
+  expect state.sales.has_conflict(2, sale(["hat", "coat"], 100))
+  expect not state.sales.has_conflict(2, sale(["hat", "coat"], 100, rack: 2))
+}
