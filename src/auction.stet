@@ -30,7 +30,17 @@ pub type Auction {
   pub readonly bids: List<Bid> = [],    // Only the best for each set of garments is kept.
   earliest_quoted: Int? = none,         // The oldest tick that was quoted in this round.
 }
+  // A bid is never for a garment that has been sold, or left behind when its round's ticks are
+  // gone.
   claim every bid in @bids { not overlap(bid.garments, @rack.sold) }
+  claim if @ticks.is_empty() { @bids.is_empty() }
+
+  // Whatever is done, a sold garment stays sold for as long as its rack is up.
+  claim every method {
+    @rack.number > old @rack.number
+      or (@rack.number == old @rack.number and old @rack.sold & ~@rack.sold == 0)
+  }
+
   // A tick that can be quoted was issued, and offers nothing that has been sold.
   claim every tick in @ticks {
     1 <= tick.number <= @rack.last_tick
@@ -48,6 +58,12 @@ fn Timing.expiry_of(self, tick: Tick) -> MonotonicTime { tick.shown_at + @tick +
 pub fn Auction.add_garment(edit self, garment: Garment) { @rack.add_garment(garment) }
 
 pub fn Auction.add_bundle(edit self, bundle: Bundle) { @rack.add_bundle(bundle) }
+
+// Takes everything down, to make room for another rack.
+pub fn Auction.clear(edit self) {
+  if @is_running or not @ticks.is_empty() { fail Refusal.running }
+  @rack = @rack.successor()
+}
 
 pub fn Auction.start(edit self) {
   if @rack.is_sold_out() { fail Refusal.empty }
@@ -149,7 +165,7 @@ fn Auction.why_not_on_offer(self, quote: Quote, now: MonotonicTime) -> Refusal {
 // A buyer's lot in a tie. They can't predict it, or draw again by claiming again. The same garments
 // are never in two rounds, since a claim only loses if one of its garments is sold.
 fn Auction.draw(self, buyer: Name, garments: GarmentSet) -> u64 {
-  digest = sha256.hmac(@draw_key, "{garments} {buyer}").to_send()
+  digest = sha256.hmac(@draw_key, "{@rack.number} {garments} {buyer}").to_send()
   digest.be64(0) else panic("a digest has 32 bytes")
 }
 
@@ -179,8 +195,6 @@ pub fn Auction.advance(edit self, now: MonotonicTime) -> List<Bid> {
     not overlap(winner.garments, old @rack.sold) and winner.garments & ~@rack.sold == 0
   }
 
-  claim old @rack.sold & ~@rack.sold == 0
-
   // A round stays open until all of its ticks have expired, and then nothing would bring in more.
   spec is_over = every tick in old @ticks { not (old self).is_live(tick, now) }
 
@@ -203,8 +217,9 @@ pub fn Auction.advance(edit self, now: MonotonicTime) -> List<Bid> {
       })
   }
 
-  @ticks.retain(tick => now < @timing.expiry_of(tick))
-  winning_bids = if @ticks.is_empty() { @settle() } else { [] }
+  live_ticks = @ticks.filter(tick => now < @timing.expiry_of(tick))
+  winning_bids = if live_ticks.is_empty() { @settle() } else { [] }
+  @ticks = live_ticks
   if @next_tick_time() is some(time) and now >= time {
     (number, offers) = @rack.issue_tick()
     @ticks.push(Tick { number, offers: Frozen.of(offers), shown_at: now })
@@ -214,9 +229,8 @@ pub fn Auction.advance(edit self, now: MonotonicTime) -> List<Bid> {
 }
 
 fn Auction.settle(edit self) -> List<Bid> {
-  proved require @ticks.is_empty()
-
   winning_bids = winners.pick(@bids)
+  @ticks.clear()
   @bids.clear()
   @earliest_quoted = none
   for winner in winning_bids { @rack.sell(winner.garments) }

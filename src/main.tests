@@ -156,6 +156,27 @@ test "of buyers who claim one garment at once, exactly one gets it" {
   })
 }
 
+test "a rack is only cleared once its claims are settled, and its sales stay on record" {
+  with_server(() => {
+    start_winter_sale()
+    expect send("seller", "CLEAR") == "ERR running"
+    expect send("seller", "PAUSE\nCLEAR") == "OK\nERR running"
+    expect send("ann", "CLAIM 1 coat 5000") == "OK"
+    wait(2s)
+
+    for line in ["CLEAR", "GARMENT coat 700 700 0", "START"] { expect send("seller", line) == "OK" }
+    expect send("screen", "WATCH") == "OK\nTICK 2 1\nOFFER coat 700 coat"
+    expect send("bo", "CLAIM 2 coat 700") == "OK"
+    wait(3s)
+
+    expect send("seller", "SALES 0")
+      == "OK 2\nSALE 1 ann 1 coat 5000 coat\nSALE 2 bo 2 coat 700 coat"
+    expect send("ann", "SALES 1") == "OK 1\nSALE 2 bo 2 coat 700 coat"
+    expect send("ann", "SALES 9223372036854775807") == "OK 0"
+    expect send("visitor", "SALES 0") == "ERR denied"
+  })
+}
+
 test "a pause stops the prices, and a quiet watcher stays connected" {
   with_server(() => {
     stock([])
@@ -221,6 +242,7 @@ test "only the seller runs the sale" {
         "SET s 5 coat hat",
         "START",
         "PAUSE",
+        "CLEAR",
       ] {
         expect send(client, line) == "ERR denied"
       }

@@ -1,10 +1,20 @@
 // Words what the server tells the audience. A floor is never shown.
 import ./auction { Auction }
 import ./rack { Offer, Rack }
-import ./sales { Sale }
+import ./sales { Sale, Sales }
 
-pub fn sold(number: Int, sale: Sale) -> Text {
-  "SOLD {number} {sale.buyer} {sale.tick} {sale.offer} {sale.price} {sale.garments.join(" ")}\n"
+const page_size = 100
+
+pub fn sold(number: Int, sale: Sale) -> Text { sale_line("SOLD", number, sale) }
+
+// Its lines begin with another word, so that a watcher can't mistake them for new sales.
+pub fn sales_page(sales: Sales, after: Int) -> Text {
+  rows = sales.all().after(after).limit(page_size).to_list()
+  "OK {rows.size}\n" + rows.map(((number, sale)) => sale_line("SALE", number, sale)).join("")
+}
+
+fn sale_line(word: Str, number: Int, sale: Sale) -> Text {
+  "{word} {number} {sale.buyer} {sale.tick} {sale.offer} {sale.price} {sale.garments.join(" ")}\n"
 }
 
 // The whole of what's on offer, under the newest tick if one can be quoted.

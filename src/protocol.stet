@@ -8,10 +8,11 @@ pub type Request =
   | watch
   | sign_in_seller(token: Text)
   | sign_in_buyer(token: Text)
+  | list_sales(after: Int)
   | buy(Quote)
   | manage(SellerCommand)
 
-pub type SellerCommand = add_garment(Garment) | add_bundle(Bundle) | start | pause
+pub type SellerCommand = add_garment(Garment) | add_bundle(Bundle) | start | pause | clear
 
 pub fn parse(line: [u8]) -> Request fails Refusal {
   words = (line.utf8() else fail Refusal.unknown).words().list()
@@ -21,12 +22,14 @@ pub fn parse(line: [u8]) -> Request fails Refusal {
     "WATCH" => without_arguments(:watch, arguments)
     "SELLER" => :sign_in_seller(only_word(arguments))
     "BUYER" => :sign_in_buyer(only_word(arguments))
+    "SALES" => :list_sales(parse_number(only_word(arguments)))
     "CLAIM" => :buy(parse_quote(arguments))
     "GARMENT" => :manage(:add_garment(parse_garment(arguments)))
     "BUNDLE" => :manage(:add_bundle(parse_bundle(:repriced, arguments)))
     "SET" => :manage(:add_bundle(parse_bundle(:withdrawn, arguments)))
     "START" => without_arguments(:manage(:start), arguments)
     "PAUSE" => without_arguments(:manage(:pause), arguments)
+    "CLEAR" => without_arguments(:manage(:clear), arguments)
     else => fail Refusal.unknown
   }
 }

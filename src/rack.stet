@@ -44,6 +44,9 @@ pub fn Rack.new() -> Rack { Rack {} }
 
 // ## Stocking
 
+// Returns the empty rack that follows this one.
+pub fn Rack.successor(self) -> Rack { Rack { number: @number + 1, last_tick: @last_tick } }
+
 pub fn Rack.add_garment(edit self, garment: Garment) {
   @check_name_is_free(garment.name)
   if @garments.size >= max_garments { fail Refusal.full }

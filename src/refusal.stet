@@ -12,6 +12,7 @@ pub type Refusal =
   | expired    // The quoted tick has expired.
   | price      // The quoted price isn't the one in the quoted tick.
   | empty      // There's nothing left to sell.
+  | running    // The rack can't be cleared until the sale is paused and its ticks have expired.
   | full       // The rack has no room for another.
 
 // A client that sends an unknown command may be speaking another protocol, so its later lines

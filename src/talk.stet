@@ -4,6 +4,7 @@ import net
 import server/listener
 import server/rules
 import ./access { Role }
+import ./messages
 import ./protocol
 import ./refusal { Refusal }
 import ./state { database }
@@ -70,6 +71,10 @@ fn Session.respond(
     :watch => if @watcher is none { @watcher = Watcher(database.state()) }
     :sign_in_seller(token) => @role = tokens.sign_in_seller(socket, token)
     :sign_in_buyer(token) => @role = tokens.sign_in_buyer(socket, token)
+    :list_sales(after) => {
+      if @role is :visitor { fail Refusal.denied }
+      return messages.sales_page(database.state().sales, after)
+    }
     :buy(quote) => {
       :buyer(name) = @role else fail Refusal.denied
       database.change(
@@ -93,6 +98,7 @@ fn manage(command: protocol.SellerCommand) {
       :add_bundle(bundle) => auction.add_bundle(bundle)
       :start => auction.start()
       :pause => auction.pause()
+      :clear => auction.clear()
     })
   })
 }

@@ -81,6 +81,7 @@ fn garments_wanted_after(bids: [Bid]) -> List<GarmentSet> {
 }
 
 // Returns the most that the bids from `at` on can bring in without the garments in `taken`.
+// allow(deep-input): it goes one level deeper for each bid, and a rack has at most 84 offers.
 fn most_from(bids: [Bid], wanted_after: [GarmentSet], at: Size, taken: GarmentSet) -> Int {
   proved require covers_later_bids(wanted_after, bids)
   claim result == most(bids, at, taken)
