@@ -1,7 +1,8 @@
 // These tests run the real main on a simulated network, disk and clock.
 import tasks
 import server/scenarios {
-  checkpoint, close, kill, power_loss, send_sigterm, start, wait, write_bytes, write_bytes_until,
+  checkpoint, close, kill, power_loss, send_sigterm, set_disk_fault, start, wait, write_bytes,
+  write_bytes_until,
 }
 
 with scenarios
@@ -283,5 +284,85 @@ test "a line that isn't a command closes the connection, and the lines after it 
 test "a line that's too long closes the connection" {
   with_server(() => {
     expect send("stranger", "GARMENT {"x".repeat(5_000)}") == "BYE too_long"
+  })
+}
+
+// ## Failures
+
+test "a restart voids the claims that weren't settled, and expires their ticks" {
+  with_server(() => {
+    start_winter_sale()
+    expect send("ann", "CLAIM 1 coat 5000") == "OK"
+    kill()
+    start([])
+    reconnect("ann")
+    expect send("ann", "CLAIM 1 coat 5000") == "ERR expired"
+    wait(5s)
+    expect send("ann", "SALES 0") == "OK 0"
+  })
+}
+
+// This runs many times, each with a crash, a power loss or a bad disk at a different step.
+test "whatever fails, a round is saved whole or not at all, and an announced sale is kept" {
+  set_time_limit(120s)
+  with_server(() => {
+    start_winter_sale()
+    _ = send("screen", "WATCH")
+    expect send("ann", "CLAIM 1 pair 6000") == "OK"
+    expect send("bo", "CLAIM 1 scarf 2000") == "OK"
+    announced = simulate(() => sold_lines(receive_until("screen", "PAUSED")))
+
+    power_loss()
+    start([])
+    news = send("after", "WATCH")
+    was_saved =
+      news == "OK\nSOLD 1 ann 1 pair 6000 coat hat\nSOLD 2 bo 1 scarf 2000 scarf\nPAUSED 0"
+    was_dropped = news.starts_with("OK\nPAUSED 5\n")
+    expect was_saved or (was_dropped and announced.is_empty())
+  })
+}
+
+test "while the disk is full no sale is announced, and the round is settled once there's room" {
+  with_server(() => {
+    start_winter_sale()
+    _ = send("screen", "WATCH")
+    expect send("ann", "CLAIM 1 coat 5000") == "OK"
+    set_disk_fault(:full)
+    wait(10s)
+    expect receive("screen") == ""
+    expect send("bo", "CLAIM 1 winter 7200") == "ERR expired"
+    expect send("seller", "GARMENT boots 900 900 0") == "ERR down"
+
+    set_disk_fault(:ok)
+    expect receive_until("screen", "TICK").starts_with("SOLD 1 ann 1 coat 5000 coat\nTICK 2 3\n")
+  })
+}
+
+test "a slow disk doesn't shorten the time in which a tick can be quoted" {
+  with_server(() => {
+    start_winter_sale()
+    _ = send("screen", "WATCH")
+    set_disk_fault(:slow(2s))
+    _ = receive_until("screen", "TICK 2")
+    set_disk_fault(:ok)
+    wait(1200ms)
+    expect send("ann", "CLAIM 2 coat 4500") == "OK"
+  })
+}
+
+test "a watcher that stops reading holds up nobody, and later gets every sale" {
+  with_server(() => {
+    start_winter_sale()
+    names = List.filled_by(60, i => "{i}".pad_start(32, 'x'))
+    _ = send("seller", names.map(name => "GARMENT {name} 9 9 0").join("\n"))
+    _ = send("stalled", "WATCH")
+    wait(20s)  // That's more boards than its socket can hold.
+
+    tick = send("ann", "WATCH").lines()[1].words().list()[1]
+    expect send("ann", "CLAIM {tick} coat 3000") == "OK"
+    sale = "SOLD 1 ann {tick} coat 3000 coat"
+    expect sold_lines(receive_until("ann", "SOLD")) == [sale]
+    wait(3s)
+    expect sold_lines(receive_until("stalled", "SOLD")) == [sale]
   })
 }
