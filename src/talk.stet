@@ -18,6 +18,7 @@ pub const options: listener.Options = listener.Options {
   request_read_timeout: 30s,
   shutdown_timeout: 4s,
   files_per_connection: 0,
+  memory_per_connection: 128 << 10,  // The largest board is about 50 KB.
 }
 
 type Session { role: Role = :visitor, watcher: Watcher? = none }

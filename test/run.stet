@@ -1,26 +1,97 @@
-// Tries the built server over real sockets. It runs in an empty folder, with the program's path in
-// PROGRAM and a free port in PORT.
+// Tries the built server over real sockets, with a full rack, the round that's slowest to settle
+// and a crowd of watchers. It runs in an empty folder, with the program's path in PROGRAM and a
+// free port in PORT.
 import exec
 import net
 import settings
+import tasks
+
+const watcher_count = 300
+const seller_token: Literal = "the-secret-token-of-seller"
+const buyer_token: Literal = "the-secret-token-of-ann"
+
+fn garment(i: Int) -> Text { "{i}".pad_start(32, 'g') }
+
+// Sends the lines, and reads until `last` has arrived.
+fn exchange(client: net.Conn, lines: [Text], last: Str) -> Text {
+  client.add(lines.map(line => "{line}\n").join("").bytes)
+  var text = ""
+  while not text.contains(last) {
+    bytes = tasks.limit_waits(60s, () => client.next()) else panic("the connection was closed")
+    text.add(bytes.utf8_lossy())
+    if text.contains("ERR") { panic("a command was refused") }
+  }
+
+  text
+}
+
+fn run_commands(client: net.Conn, lines: [Text]) {
+  _ = exchange(client, lines, "OK\n".repeat(lines.size))
+}
+
+fn sold_lines(text: Str) -> List<Text> {
+  text.lines().filter(line => line.starts_with("SOLD")).map(line => line)
+}
+
+fn start_server(port: net.Port) -> exec.Child {
+  program = Env.get("PROGRAM") else panic("PROGRAM isn't set")
+
+  // The tick is long, so that all the claims quote the first one even on a busy machine.
+  command = exec.any_program(program, ["--listen", "127.0.0.1:{port}", "--tick", "5s"])
+  tokens = [
+    exec.EnvVar { name: "SELLER_TOKEN", value: "{seller_token}" },
+    exec.EnvVar { name: "BUYER_TOKENS", value: "ann:{buyer_token}" },
+  ]
+  :started(server) = exec.start(command, exec.Start {
+    output: :pipe,
+    error: :inherit,
+    settings: tokens,
+  }) else panic("the server didn't start")
+
+  if Exec.stream(server, :output)?.next() is none { panic("the server didn't start") }
+  server
+}
 
 fn main() {
-  program = Env.get("PROGRAM") else panic("PROGRAM isn't set")
   port = settings.port("PORT") else panic("PORT isn't set")
-  command = exec.any_program(program, ["--listen", "127.0.0.1:{port}"])
-  settings = [
-    exec.EnvVar { name: "SELLER_TOKEN", value: "the-secret-token-of-seller" },
-    exec.EnvVar { name: "BUYER_TOKENS", value: "ann:the-secret-token-of-ann" },
-  ]
-  :started(server) = exec.start(command, exec.Start { output: :pipe, error: :inherit, settings })
-    else panic("the server didn't start")
-  if Exec.stream(server, :output)?.next() is none { panic("the server didn't start") }
+  server = start_server(port)
+
+  // No two bundles overlap, so any choice of them is possible. Every other one is discounted, and
+  // should lose to the claims on its three garments.
+  var stock: List<Text> = ["SELLER {seller_token}"], claims = List<Text>()
+  for i in 0..64 {
+    stock.push("GARMENT {garment(i)} 1000 100 10")
+    claims.push("CLAIM 1 {garment(i)} 1000")
+  }
+
+  for i in 0..20 {
+    stock.push("BUNDLE b{i} {i % 2} {garment(i)} {garment(i + 20)} {garment(i + 40)}")
+    claims.push("CLAIM 1 b{i} {3000 - 30 * (i % 2)}")
+  }
 
   seller = net.connect("127.0.0.1", port)
-  seller.add("SELLER the-secret-token-of-seller\n".bytes)
-  if (seller.next() else []) != "OK\n" { panic("the seller wasn't signed in") }
-  seller.add("GARMENT coat 5000 3000 500\n".bytes)
-  if (seller.next() else []) != "OK\n" { panic("the garment wasn't added") }
+  run_commands(seller, stock)
+  buyer = net.connect("127.0.0.1", port)
+  run_commands(buyer, ["BUYER {buyer_token}"])
+  var watchers = List<net.Conn>()
+  for _ in 0..watcher_count { watchers.push(net.connect("127.0.0.1", port)) }
+  for watcher in watchers { _ = exchange(watcher, ["WATCH"], "PAUSED 84\n") }
 
-  if exec.stop(server, :term, 10s) is not :exited(0) { panic("the server didn't stop cleanly") }
+  run_commands(seller, ["START"])
+  _ = exchange(watchers[0], [], "TICK 1 84\n")
+  run_commands(buyer, claims)
+  sales = sold_lines(exchange(watchers[0], [], "PAUSED 0\n"))
+  if sales.size != 10 + 34 or sales.count(line => line.contains(" 3000 ")) != 10 {
+    panic("the wrong claims won")
+  }
+
+  for watcher in watchers[1..] {
+    if sold_lines(exchange(watcher, [], "PAUSED 0\n")) != sales { panic("two screens differ") }
+  }
+
+  _ = exec.stop(server, :kill, 10s)
+  restarted = start_server(port)
+  latecomer = net.connect("127.0.0.1", port)
+  if sold_lines(exchange(latecomer, ["WATCH"], "PAUSED 0\n")) != sales { panic("a sale was lost") }
+  if exec.stop(restarted, :term, 10s) is not :exited(0) { panic("the server didn't stop cleanly") }
 }
