@@ -350,6 +350,15 @@ test "a slow disk doesn't shorten the time in which a tick can be quoted" {
   })
 }
 
+test "a claim that arrives in time counts, even if it waits for a slow disk until its tick expires" {
+  with_server(() => {
+    start_winter_sale()
+    set_disk_fault(:slow(2s))
+    wait(1100ms)  // Tick 2 is being saved.
+    expect send("ann", "CLAIM 1 coat 5000") == "OK"
+  })
+}
+
 test "a watcher that stops reading holds up nobody, and later gets every sale" {
   with_server(() => {
     start_winter_sale()

@@ -78,10 +78,8 @@ fn Session.respond(
     }
     :buy(quote) => {
       :buyer(name) = @role else fail Refusal.denied
-      database.change(
-        rules.no_caller(),
-        (state, _) => state.place_bid(name, quote, Clock.monotonic()),
-      )
+      arrived_at = Clock.monotonic()  // The change may run later, or more than once.
+      database.change(rules.no_caller(), (state, _) => state.place_bid(name, quote, arrived_at))
     }
     :manage(command) => {
       if @role is not :seller { fail Refusal.denied }
