@@ -16,3 +16,18 @@ SPEC.md is a short brief, so these were decided here. The owner may want them ot
 5. The winners are the compatible claims that bring in the most, and arriving first gives no advantage.
 6. Everyone sees the same winners and the same remaining rack, and a sale that was announced is never lost.
 7. Only the seller runs the sale, and nobody claims in another buyer's name.
+
+## Other rules
+- A claim is sealed until its round is settled, and can't be taken back. If a buyer claims the same garments at two prices, the higher one stands.
+- A buyer may claim any number of offers, even overlapping ones, and may win any that are compatible.
+- If different choices of winners would bring in the same, the one with the largest bundle wins. After that it goes by position on the rack.
+- A bundle's discount is rounded down to a whole cent.
+- An offer that reaches its floor stays on sale there. Buyers aren't told what the floors are.
+- A garment or a bundle can be added during a sale, and appears in the next tick. Nothing can be edited or removed, except by clearing the rack.
+- Garments and bundles share one set of names, and a name can't be used again until the rack is cleared.
+- Tick numbers and sale numbers are never used again, even on a new rack or after a restart.
+- After a pause, the ticks that are already out can be quoted until they expire, and their claims are settled.
+- A watcher who reads slowly may skip boards, but never a sale.
+- While the disk is full, prices hold and nothing is announced. The round is settled once there's room.
+- A client that isn't watching is disconnected after five silent minutes.
+- Adding or removing a buyer takes a restart.
