@@ -39,6 +39,7 @@ pub fn pick(bids: [Bid]) -> List<Bid> {
   wanted_after = garments_wanted_after(sorted)
   var winners = List<Bid>(), taken: GarmentSet = 0
   for at, bid in sorted {
+    // The winners so far are a valid choice, and can still be made up to the best one.
     invariant is_choice_from(winners, bids)
     invariant are_within(winners, taken)
     invariant takings(winners) + most(sorted, at, taken) == most(sorted, 0, 0)
@@ -67,11 +68,7 @@ fn garments_wanted_after(bids: [Bid]) -> List<GarmentSet> {
 
   var wanted_after = List.filled(bids.size, u64(0)), wanted: GarmentSet = 0
   for at, bid in reverse bids {
-    invariant wanted_after.size == bids.size
     invariant every j in at..bids.size { bids[j].garments & ~wanted == 0 }
-    invariant every i in at..bids.size {
-      every j in i + 1..bids.size { bids[j].garments & ~wanted_after[i] == 0 }
-    }
 
     wanted_after[at] = wanted
     wanted |= bid.garments

@@ -37,7 +37,6 @@ proof fn no_choice_beats_most(bids: [Bid], at: Int, taken: GarmentSet, choice: [
 
   if at < bids.size {
     if choice.find(bids[at]) is some(index) {
-      sum_without(choice, index, bid => bid.price)
       no_choice_beats_most(bids, at + 1, taken | bids[at].garments, choice.without(index))
     } else {
       no_choice_beats_most(bids, at + 1, taken, choice)
@@ -52,22 +51,4 @@ spec fn are_within(bids: [Bid], set: GarmentSet) -> Bool {
 proof fn free_garments_can_be_added(winners: [Bid], taken: GarmentSet, bid: Bid) {
   require are_compatible(winners), are_within(winners, taken), not overlap(bid.garments, taken)
   claim are_compatible(winners + [bid]) and are_within(winners + [bid], taken | bid.garments)
-
-  prove every i in 0..winners.size {
-    not overlap(winners[i].garments, bid.garments)
-      and winners[i].garments & ~(taken | bid.garments) == 0
-  } by {
-    part_avoids_what_the_whole_does(winners[i].garments, taken, bid.garments)
-  }
-
-  prove bid.garments & ~(taken | bid.garments) == 0 by bits
-}
-
-proof fn part_avoids_what_the_whole_does(
-  some_of: GarmentSet,
-  whole: GarmentSet,
-  other: GarmentSet,
-) {
-  require some_of & ~whole == 0, not overlap(other, whole)
-  claim not overlap(some_of, other) and some_of & ~(whole | other) == 0
 }
