@@ -41,6 +41,14 @@ pub type Auction {
       or (@rack.number == old @rack.number and old @rack.sold & ~@rack.sold == 0)
   }
 
+  // Nothing else adds or drops a bid, or changes what a tick offers.
+  claim every method except [place_bid, advance, settle] { @bids == old @bids }
+  claim every method except [advance, settle] {
+    @ticks.size == old @ticks.size and every at in 0..@ticks.size {
+      @ticks[at].number == (old @ticks)[at].number and @ticks[at].offers == (old @ticks)[at].offers
+    }
+  }
+
   // A tick that can be quoted was issued, and offers nothing that has been sold.
   claim every tick in @ticks {
     1 <= tick.number <= @rack.last_tick

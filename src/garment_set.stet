@@ -5,8 +5,18 @@ pub const max_garments = 64
 pub type GarmentSet = u64
 pub type Position = Int where 0 <= it < max_garments
 
-pub fn only(position: Position) -> GarmentSet { u64(1) << position }
+pub fn only(position: Position) -> GarmentSet {
+  claim every other: Position { has(result, other) == (other == position) }
+
+  u64(1) << position
+}
 
 pub fn has(set: GarmentSet, position: Position) -> Bool { (set >> position) & 1 == 1 }
 
-pub fn overlap(a: GarmentSet, b: GarmentSet) -> Bool { a & b != 0 }
+pub fn overlap(a: GarmentSet, b: GarmentSet) -> Bool {
+  claim every position: Position {
+    if has(a, position) and has(b, position) { result }
+  }
+
+  a & b != 0
+}
