@@ -24,6 +24,9 @@ proof fn unwanted_garments_are_ignored(bids: [Bid], at: Int, taken: GarmentSet, 
   decreases bids.size - at
 
   if at < bids.size {
+    // The extra garments don't block this bid, and can be taken before or after its own.
+    prove overlap(bids[at].garments, taken | extra) == overlap(bids[at].garments, taken)
+    prove (taken | extra) | bids[at].garments == (taken | bids[at].garments) | extra
     unwanted_garments_are_ignored(bids, at + 1, taken, extra)
     unwanted_garments_are_ignored(bids, at + 1, taken | bids[at].garments, extra)
   }
