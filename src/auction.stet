@@ -41,6 +41,9 @@ pub type Auction {
       or (@rack.number == old @rack.number and old @rack.sold & ~@rack.sold == 0)
   }
 
+  // The key for drawing lots is never replaced.
+  claim every method { @draw_key == old @draw_key }
+
   // Nothing else adds or drops a bid, or changes what a tick offers.
   claim every method except [place_bid, advance, settle] { @bids == old @bids }
   claim every method except [advance, settle] {
@@ -58,6 +61,8 @@ pub type Auction {
 pub fn Auction.new(timing: Timing, take rack: Rack, take draw_key: DrawKey) -> Auction {
   Auction { draw_key, timing, rack }
 }
+
+pub spec fn Auction.draws_with(self, key: DrawKey) -> Bool { @draw_key == key }
 
 fn Timing.expiry_of(self, tick: Tick) -> MonotonicTime { tick.shown_at + @tick + @lag }
 
@@ -101,9 +106,11 @@ pub spec fn Auction.is_on_offer(
   }
 }
 
-// Whether one of the bids pays at least this much for the same garments.
-pub spec fn is_matched(bids: [Bid], garments: GarmentSet, price: Int) -> Bool {
-  any bid in bids { bid.garments == garments and bid.price >= price }
+// Whether one of the bids pays more for the same garments, or as much with a lot that's as good.
+pub spec fn is_matched(bids: [Bid], garments: GarmentSet, price: Int, draw: u64) -> Bool {
+  any bid in bids {
+    bid.garments == garments and (bid.price > price or (bid.price == price and bid.draw >= draw))
+  }
 }
 
 // Enters a buyer's claim in this round. Repeating one changes nothing.
@@ -115,7 +122,8 @@ pub fn Auction.place_bid(edit self, buyer: Name, quote: Quote, now: MonotonicTim
 
   claim if succeeds {
     any bid in @bids {
-      (old self).is_on_offer(quote, bid.garments, now) and bid.price >= quote.price
+      (old self).is_on_offer(quote, bid.garments, now)
+        and is_matched([bid], bid.garments, quote.price, (old self).draw(buyer, bid.garments))
     }
   }
 
@@ -129,11 +137,12 @@ pub fn Auction.place_bid(edit self, buyer: Name, quote: Quote, now: MonotonicTim
         and bid.tick == quote.tick
         and bid.offer == quote.offer
         and bid.price == quote.price
+        and bid.draw == (old self).draw(buyer, bid.garments)
         and (old self).is_on_offer(quote, bid.garments, now))
   }
 
-  // A bid is only dropped for one that pays at least as much.
-  claim every bid in old @bids { is_matched(@bids, bid.garments, bid.price) }
+  // A bid is only dropped for one that pays more or wins the draw, whichever came first.
+  claim every bid in old @bids { is_matched(@bids, bid.garments, bid.price, bid.draw) }
 
   garments = @garments_quoted(quote, now)
   Quote { tick, offer, price } = quote

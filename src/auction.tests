@@ -95,3 +95,37 @@ test "a tie is a fair draw, which claiming first or often doesn't change" {
 
   expect 80 <= anns_wins <= 120
 }
+
+// Ann and Bo tie for every garment on one rack after another. For each rack, this returns whether
+// Ann won each garment.
+fn ties_won_by_ann(key: u8, rack_count: Int, garment_count: Int) -> List<List<Bool>> {
+  var auction = Auction(Timing { tick: 1s, lag: 0s }, Rack(), List.filled(32, key))
+  var racks = List<List<Bool>>()
+  for tick in 1..=rack_count {
+    for i in 0..garment_count {
+      auction.add_garment(Garment { name: "g{i}", price: 5, floor: 5, drop: 0 })
+    }
+
+    auction.start()
+    _ = auction.advance(at(1000 * tick))
+    for i in 0..garment_count {
+      for buyer in ["ann", "bo"] { auction.bid(1000 * tick, buyer, tick, "g{i}", 5) }
+    }
+
+    racks.push(auction.advance(at(1000 * tick + 1000)).map(winner => winner.buyer == "ann"))
+    auction.clear()
+  }
+
+  racks
+}
+
+// The bounds below are 3.5 standard deviations from half of 64.
+test "the ties on one rack are shared out between the buyers" {
+  ties = ties_won_by_ann(each(0, 1, 2), rack_count: 1, garment_count: 64)[0]
+  expect 18 <= ties.count(is_anns => is_anns) <= 46
+}
+
+test "the ties for the same place on one rack after another are shared out too" {
+  racks = ties_won_by_ann(each(0, 1, 2), rack_count: 64, garment_count: 1)
+  expect 18 <= racks.count(ties => ties[0]) <= 46
+}

@@ -12,7 +12,7 @@ import server/saved_state
 import ./access
 import ./auction { Timing }
 import ./auctioneer
-import ./state { database }
+import ./state { State, database }
 import ./talk
 
 type TickLength = Duration where 50ms <= it <= 1m
@@ -41,6 +41,9 @@ fn run_listener(address: net.Address, tokens: access.Tokens) {
 // The exit code is 2 for a bad setting, 3 if the data is in use, 4 if it's damaged, and 1 for any
 // other failure.
 fn main() {
+  // Ties are drawn with a key that's made at random for this run.
+  claim before State.set_up(_, _, draw_key) { Random.bytes(32) returned draw_key }
+
   system.private_file_modes()  // so that this machine's other users can't read the floors
   options = cli.read<Options>("sale")
   tokens = access.read_tokens()

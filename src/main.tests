@@ -157,6 +157,28 @@ test "of buyers who claim one garment at once, exactly one gets it" {
   })
 }
 
+// Ann and Bo tie for 40 garments, on a server that starts with an empty folder.
+fn sales_after_ties(folder: Str) -> List<Text> {
+  start(["--listen", "127.0.0.1:8090", "--data", folder])
+  for name in ["seller", "ann", "bo"] { sign_in(name) }
+  _ = send("seller", List.filled_by(40, i => "GARMENT g{i} 5 5 0\n").join("") + "START")
+  claims = List.filled_by(40, i => "CLAIM 1 g{i} 5").join("\n")
+  for name in ["ann", "bo"] { _ = send(name, claims) }
+  wait(3s)
+  news = send("ann", "WATCH")
+  for name in ["seller", "ann", "bo"] { close(name) }
+  sold_lines(news)
+}
+
+test "nobody can rehearse the ties on a server of their own" {
+  with_server(() => {
+    rehearsal = sales_after_ties("rehearsal")
+    evening = sales_after_ties("evening")
+    expect rehearsal.size == 40 and evening.size == 40
+    expect rehearsal != evening
+  })
+}
+
 test "a rack is only cleared once its claims are settled, and its sales stay on record" {
   with_server(() => {
     start_winter_sale()
