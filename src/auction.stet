@@ -41,8 +41,8 @@ pub type Auction {
       or (@rack.number == old @rack.number and old @rack.sold & ~@rack.sold == 0)
   }
 
-  // The key for drawing lots is never replaced.
-  claim every method { @draw_key == old @draw_key }
+  // The timing and the key for drawing lots are never replaced.
+  claim every method { @timing == old @timing and @draw_key == old @draw_key }
 
   // Nothing else adds or drops a bid, or changes what a tick offers.
   claim every method except [place_bid, advance, settle] { @bids == old @bids }
@@ -51,6 +51,9 @@ pub type Auction {
       @ticks[at].number == (old @ticks)[at].number and @ticks[at].offers == (old @ticks)[at].offers
     }
   }
+
+  // Only showing a tick changes when it expires.
+  claim every method except [advance, settle, mark_shown] { @ticks == old @ticks }
 
   // A tick that can be quoted was issued, and offers nothing that has been sold.
   claim every tick in @ticks {
@@ -229,9 +232,11 @@ pub fn Auction.advance(edit self, now: MonotonicTime) -> List<Bid> {
 
   claim every tick in @ticks {
     (old @ticks).has(tick)
-      or (tick.number > old @rack.last_tick and every offer in tick.offers.value {
-        offer.price >= (old @rack).floor_of(offer.garments)
-      })
+      or (tick.number > old @rack.last_tick
+        and tick.shown_at == now
+        and every offer in tick.offers.value {
+          offer.price >= (old @rack).floor_of(offer.garments)
+        })
   }
 
   live_ticks = @ticks.filter(tick => now < @timing.expiry_of(tick))
@@ -258,6 +263,10 @@ fn Auction.settle(edit self) -> List<Bid> {
 // A tick is only shown once it has been saved. Its time starts again then, so that a slow disk
 // doesn't use up the buyers' allowance for lag.
 pub fn Auction.mark_shown(edit self, number: Int, now: MonotonicTime) {
+  claim every at, tick in old @ticks {
+    @ticks[at].shown_at == if tick.number == number { now } else { tick.shown_at }
+  }
+
   for edit tick in @ticks {
     if tick.number == number { tick.shown_at = now }
   }

@@ -57,13 +57,21 @@ type TickNumber = Int where 1 <= it <= 6
 type Place = Int where 0 <= it < 8
 type Delay = Int where 0 <= it < 15  // In tenths of a second, so every claim is in time.
 
+// Each of these lets a tick be quoted for 1.5 seconds, so from one to five ticks are live at once.
+table Pace    | tick: Duration | lag: Duration {
+  usual       | 1s             | 500ms
+  without_lag | 1500ms         | 0s
+  quick       | 500ms          | 1s
+  hectic      | 300ms          | 1200ms
+}
+
 // A buyer will claim the offer at this place on this tick's board, if there is one.
 data Wish { buyer: Buyer, tick: TickNumber, place: Place }
 data Sent { buyer: Name, tick: Int, item: Item, arrival: Int }
 
 // Checks each board and round against the model, and returns who bought what for how much.
-fn play(wishes: [(Wish, Delay)]) -> List<Text> {
-  var auction = Auction(Timing { tick: 1s, lag: 500ms }, Rack(), List.filled(32, u8(7)))
+fn play(pace: Pace, wishes: [(Wish, Delay)]) -> List<Text> {
+  var auction = Auction(Timing { tick: pace.tick, lag: pace.lag }, Rack(), List.filled(32, u8(7)))
   for garment in garments { auction.add_garment(garment) }
   for bundle in bundles { auction.add_bundle(bundle) }
   auction.start()
@@ -131,7 +139,10 @@ fn play(wishes: [(Wish, Delay)]) -> List<Text> {
 test "a sale follows the model, and lag doesn't change who buys what" (
   wishes: List<(Wish, Delay, Delay)>,
 ) {
-  expect play(wishes.map(wish => (wish.0, wish.1))) == play(wishes.map(wish => (wish.0, wish.2)))
+  for pace in Pace.all {
+    expect play(pace, wishes.map(wish => (wish.0, wish.1)))
+      == play(pace, wishes.map(wish => (wish.0, wish.2)))
+  }
 }
 
 test "the audience can buy over several rounds" {
@@ -139,5 +150,5 @@ test "the audience can buy over several rounds" {
     (Wish { buyer: :ann, tick: 1, place: 0 }, 14),
     (Wish { buyer: :bo, tick: 3, place: 3 }, 0),
   ]
-  expect play(wishes).size == 2
+  expect play(:usual, wishes).size == 2
 }

@@ -44,6 +44,13 @@ fn main() {
   // Ties are drawn with a key that's made at random for this run.
   claim before State.set_up(_, _, draw_key) { Random.bytes(32) returned draw_key }
 
+  // The sale keeps the time that the seller asked for.
+  claim before State.set_up(_, timing, _) {
+    any cli.read<Options>(_, _, _, _, _) returned options {
+      timing.tick == options.tick and timing.lag == options.lag
+    }
+  }
+
   system.private_file_modes()  // so that this machine's other users can't read the floors
   options = cli.read<Options>("sale")
   tokens = access.read_tokens()

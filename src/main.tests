@@ -129,6 +129,41 @@ test "a claim is refused unless a buyer quotes a live tick's price" {
   })
 }
 
+fn restart_with(flags: List<Text>) { start(["--listen", "127.0.0.1:8090"] + flags) }
+
+test "a tick can be quoted for just as long as --tick and --lag say" {
+  (tick, lag) = each((1s, 0s), (1s, 2s), (200ms, 700ms), (3s, 10s))
+  with_server(() => {
+    restart_with(["--tick", "{tick}", "--lag", "{lag}"])
+    start_winter_sale()
+    wait(tick + lag - 150ms)
+
+    // This is 50 ms early, and the next 50 ms late.
+    expect send("ann", "CLAIM 1 coat 5000") == "OK"
+    expect send("bo", "CLAIM 1 winter 7200") == "ERR expired"
+    wait(tick + lag)
+    expect sold_lines(send("screen", "WATCH")) == ["SOLD 1 ann 1 coat 5000 coat"]
+  })
+}
+
+test "prices fall as often as --tick says, whatever --lag is" {
+  with_server(() => {
+    restart_with(["--tick", "400ms", "--lag", each("0s", "10s")])
+    start_winter_sale()
+    wait(2s)
+    expect send("screen", "WATCH").starts_with("OK\nTICK 6 5\n")
+  })
+}
+
+test "the server won't start with a --tick or a --lag that's out of range" {
+  with_server(() => {
+    kill()
+    since = checkpoint()
+    restart_with([each("--tick=49ms", "--tick=61s", "--lag=-1ms", "--lag=10001ms")])
+    expect since.exit_codes() == [2]
+  })
+}
+
 test "buyers who claim at once are settled for the most money, whatever order they arrive in" {
   with_server(() => {
     start_winter_sale()
@@ -159,7 +194,7 @@ test "of buyers who claim one garment at once, exactly one gets it" {
 
 // Ann and Bo tie for 40 garments, on a server that starts with an empty folder.
 fn sales_after_ties(folder: Str) -> List<Text> {
-  start(["--listen", "127.0.0.1:8090", "--data", folder])
+  restart_with(["--data", folder])
   for name in ["seller", "ann", "bo"] { sign_in(name) }
   _ = send("seller", List.filled_by(40, i => "GARMENT g{i} 5 5 0\n").join("") + "START")
   claims = List.filled_by(40, i => "CLAIM 1 g{i} 5").join("\n")

@@ -44,7 +44,9 @@ pub State is saved_state.Stored {
 
 // This has to be the first change after a start.
 pub fn State.set_up(edit self, timing: Timing, draw_key: DrawKey) {
-  claim @auctions.row(only_row) is some(auction) and auction.draws_with(draw_key)
+  claim @auctions.row(only_row) is some(auction)
+    and auction.draws_with(draw_key)
+    and auction.timing == timing
 
   auction = Auction(timing, @rack, draw_key)
   @screens.insert(only_row, Screen { version: 1, board: messages.board(auction) })
