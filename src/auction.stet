@@ -9,7 +9,7 @@ import ./garment_set { GarmentSet, overlap }
 import ./rack { Bundle, Garment, Offer, Rack }
 import ./refusal { Refusal }
 import ./terms { Name, Price }
-import ./winners { Bid, is_choice_from, takings }
+import ./winners { Bid, garments_in, is_choice_from, takings }
 
 // A tick is on the screens for `tick`, and can be quoted for `lag` longer.
 pub data Timing { tick: Duration, lag: Duration }
@@ -35,11 +35,14 @@ pub type Auction {
   claim every bid in @bids { not overlap(bid.garments, @rack.sold) }
   claim if @ticks.is_empty() { @bids.is_empty() }
 
-  // Whatever is done, a sold garment stays sold for as long as its rack is up.
-  claim every method {
-    @rack.number > old @rack.number
-      or (@rack.number == old @rack.number and old @rack.sold & ~@rack.sold == 0)
-  }
+  // Whatever is done, a sold garment stays sold and a floor stays as it is, for as long as their
+  // rack is up.
+  claim every method { @rack.number > old @rack.number or @rack.follows(old @rack) }
+  claim every method except [clear] { @rack.follows(old @rack) }
+
+  // Nothing else hangs up a garment or sells one.
+  claim every method except [add_garment, clear] { @rack.garments.size == old @rack.garments.size }
+  claim every method except [advance, settle, clear] { @rack.sold == old @rack.sold }
 
   // The timing and the key for drawing lots are never replaced.
   claim every method { @timing == old @timing and @draw_key == old @draw_key }
@@ -71,12 +74,19 @@ fn Timing.expiry_of(self, tick: Tick) -> MonotonicTime { tick.shown_at + @tick +
 
 // ## The seller's commands
 
-pub fn Auction.add_garment(edit self, garment: Garment) { @rack.add_garment(garment) }
+pub fn Auction.add_garment(edit self, garment: Garment) {
+  claim @rack.garments == if succeeds { old @rack.garments + [garment] } else { old @rack.garments }
+
+  @rack.add_garment(garment)
+}
 
 pub fn Auction.add_bundle(edit self, bundle: Bundle) { @rack.add_bundle(bundle) }
 
 // Takes everything down, to make room for another rack.
 pub fn Auction.clear(edit self) {
+  claim if succeeds { @rack.garments.is_empty() and @rack.sold == 0 }
+  claim if fails { identical(self, old self) }
+
   if @is_running or not @ticks.is_empty() { fail Refusal.running }
   @rack = @rack.successor()
 }
@@ -215,6 +225,9 @@ pub fn Auction.advance(edit self, now: MonotonicTime) -> List<Bid> {
     not overlap(winner.garments, old @rack.sold) and winner.garments & ~@rack.sold == 0
   }
 
+  // Nothing is sold but what they win.
+  claim @rack.sold == old @rack.sold | garments_in(result)
+
   // A round stays open until all of its ticks have expired, and then nothing would bring in more.
   spec is_over = every tick in old @ticks { not (old self).is_live(tick, now) }
 
@@ -255,7 +268,12 @@ fn Auction.settle(edit self) -> List<Bid> {
   @ticks.clear()
   @bids.clear()
   @earliest_quoted = none
-  for winner in winning_bids { @rack.sell(winner.garments) }
+  for at, winner in winning_bids {
+    invariant @rack.sold == old @rack.sold | garments_in(winning_bids[..at])
+
+    @rack.sell(winner.garments)
+  }
+
   if @rack.is_sold_out() { @is_running = false }
   winning_bids
 }

@@ -45,6 +45,13 @@ fn only_word(arguments: [Str]) -> Text {
 }
 
 fn parse_quote(arguments: [Str]) -> Quote {
+  claim if succeeds {
+    arguments.size == 3
+      and arguments[0].parse_digits(10) == result.tick
+      and result.offer == arguments[1]
+      and arguments[2].parse_digits(10) == result.price
+  }
+
   [tick, offer, price] = arguments else fail Refusal.bad
   Quote {
     tick: parse_number(tick),
@@ -54,6 +61,14 @@ fn parse_quote(arguments: [Str]) -> Quote {
 }
 
 fn parse_garment(arguments: [Str]) -> Garment {
+  claim if succeeds {
+    arguments.size == 4
+      and result.name == arguments[0]
+      and arguments[1].parse_digits(10) == result.price
+      and arguments[2].parse_digits(10) == result.floor
+      and arguments[3].parse_digits(10) == result.drop
+  }
+
   [name, price_word, floor_word, drop] = arguments else fail Refusal.bad
   price = parse_cents(price_word)
   floor = parse_cents(floor_word)

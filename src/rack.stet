@@ -37,10 +37,27 @@ pub type Rack {
   pub readonly sold: GarmentSet = 0,
   pub readonly last_tick: TickCount = 0,  // Ticks count from 1, and no number is used twice.
 } where garments.size <= max_garments and bundles.size <= max_bundles
+  claim every method { @follows(old self) }
+  claim every method except [add_garment] { @garments.size == old @garments.size }
+  claim every method except [sell] { @sold == old @sold }
 
 pub Rack is store.Row
 
 pub fn Rack.new() -> Rack { Rack {} }
+
+// Whether this is the same rack at a later time. Each garment is still in its place, on the terms
+// that the seller gave it and at no higher a price, and what was sold is still sold.
+pub spec fn Rack.follows(self, earlier: Rack) -> Bool {
+  @number == earlier.number
+    and earlier.sold & ~@sold == 0
+    and @garments.size >= earlier.garments.size
+    and every at in 0..earlier.garments.size {
+      @garments[at].name == earlier.garments[at].name
+        and @garments[at].floor == earlier.garments[at].floor
+        and @garments[at].drop == earlier.garments[at].drop
+        and @garments[at].price <= earlier.garments[at].price
+    }
+}
 
 // ## Stocking
 
@@ -48,6 +65,9 @@ pub fn Rack.new() -> Rack { Rack {} }
 pub fn Rack.successor(self) -> Rack { Rack { number: @number + 1, last_tick: @last_tick } }
 
 pub fn Rack.add_garment(edit self, garment: Garment) {
+  claim @garments == if succeeds { old @garments + [garment] } else { old @garments }
+  claim succeeds == ((old self).is_free(garment.name) and old @garments.size < max_garments)
+
   @check_name_is_free(garment.name)
   if @garments.size >= max_garments { fail Refusal.full }
   @garments.push(garment)
@@ -67,6 +87,11 @@ pub fn Rack.add_bundle(edit self, bundle: Bundle) {
   if overlap(garments, @sold) { fail Refusal.sold }
   Bundle { name, kind, percent_off, .. } = bundle
   @bundles.push(StockedBundle { name, kind, percent_off, garments })
+}
+
+pub spec fn Rack.is_free(self, name: Name) -> Bool {
+  every garment in @garments { garment.name != name }
+    and every bundle in @bundles { bundle.name != name }
 }
 
 fn Rack.check_name_is_free(self, name: Name) {

@@ -2,7 +2,7 @@
 // calls a buyer's claim a bid, since `claim` is a word of the language.
 part proofs/winners
 
-import ./garment_set { GarmentSet, overlap }
+import ./garment_set { GarmentSet, Position, overlap }
 import ./terms { Name, Price }
 
 pub data Bid {
@@ -21,6 +21,16 @@ pub spec fn are_compatible(bids: [Bid]) -> Bool {
 }
 
 pub spec fn takings(bids: [Bid]) -> Int { bids.sum(bid => bid.price) }
+
+// All the garments that these bids are for.
+pub spec fn garments_in(bids: [Bid]) -> GarmentSet {
+  claim every position: Position {
+    garment_set.has(result, position) == any bid in bids { garment_set.has(bid.garments, position) }
+  }
+
+  last = bids.last() else return 0
+  garments_in(bids[..bids.size - 1]) | last.garments
+}
 
 pub spec fn is_choice_from(choice: [Bid], bids: [Bid]) -> Bool {
   are_compatible(choice) and every bid in choice { bids.has(bid) }
