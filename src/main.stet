@@ -10,7 +10,7 @@ import server/listener
 import server/rules
 import server/saved_state
 import ./access
-import ./auction { Timing }
+import ./auction { Auction, Timing }
 import ./auctioneer
 import ./state { State, database }
 import ./talk
@@ -24,6 +24,9 @@ data Options is cli.Cli {
   tick: TickLength = 1s,  // how long each price is shown
   lag: Lag = 500ms,       // how much longer it can be quoted, to allow for a buyer's round trip
 }
+
+// A round is only settled where its winners are recorded.
+claim never uses Auction.advance except [State.advance]
 
 fn run_listener(address: net.Address, tokens: access.Tokens) {
   has_listened = listener.serve(

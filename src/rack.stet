@@ -182,7 +182,13 @@ pub fn Rack.sell(edit self, garments: GarmentSet) {
   @sold |= garments
 }
 
+pub spec fn Rack.names_in(self, set: GarmentSet) -> [Name] {
+  range_list(0, @garments.size).filter(at => garment_set.has(set, at)).map(at => @garments[at].name)
+}
+
 pub fn Rack.names_of(self, set: GarmentSet) -> List<Name> {
+  claim result == @names_in(set)
+
   var names = List<Name>()
   for position, garment in @garments {
     if garment_set.has(set, position) { names.push(garment.name) }

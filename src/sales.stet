@@ -18,8 +18,18 @@ pub SaleIndexes is store.Indexes<Int, Sale> {
 // Sales are numbered from 1, in the order that they were made.
 pub type Sales = store.Table<Int, Sale, store.InMemory, SaleIndexes>
 
+// Whether this is the record of that winning bid, in every part.
+pub spec fn Sale.records(self, winner: Bid, rack: Rack) -> Bool {
+  @rack == rack.number
+    and @buyer == winner.buyer
+    and @tick == winner.tick
+    and @offer == winner.offer
+    and @price == winner.price
+    and @garments == rack.names_in(winner.garments)
+}
+
 pub fn Sale.of(winner: Bid, rack: Rack) -> Sale {
-  claim result.buyer == winner.buyer and result.price == winner.price
+  claim result.records(winner, rack)
 
   Bid { buyer, tick, offer, price, .. } = winner
   Sale { rack: rack.number, buyer, tick, offer, price, garments: rack.names_of(winner.garments) }

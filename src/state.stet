@@ -71,17 +71,51 @@ pub fn State.place_bid(edit self, buyer: Name, quote: Quote, now: MonotonicTime)
   auction.place_bid(buyer, quote, now)
 }
 
-// Does whatever is due, and records any sales.
-pub fn State.advance(edit self, now: MonotonicTime) {
-  var winning_bids = List<Bid>()
-  @update(auction => { winning_bids = auction.advance(now) })
-  for winner in winning_bids { @sales.insert(@sales.size() + 1, Sale.of(winner, @rack)) }
+// Whether `sales` has one more sale than `earlier` for each winner, in order and under the next
+// numbers, and is otherwise the same.
+spec fn are_recorded(winners: [Bid], rack: Rack, earlier: Sales, sales: Sales) -> Bool {
+  count = earlier.size()
+  sales.size() == count + winners.size
+    and every at, winner in winners {
+      sales.row(count + 1 + at) is some(sale) and sale.records(winner, rack)
+    }
+    and every number: Int {
+      count < number <= count + winners.size or sales.row(number) == earlier.row(number)
+    }
 }
 
-// Edits the auction, and brings the saved rack and the screen up to date.
+// Does whatever is due, and records any sales.
+pub fn State.advance(edit self, now: MonotonicTime) {
+  claim Auction.advance.calls.size <= 1
+  claim any Auction.advance(_, time) returned winners {
+    time == now and are_recorded(winners, @rack, old @sales, @sales)
+  }
+
+  var auction = @auction()
+  winners = auction.advance(now)
+  @put_auction(auction)
+  record(edit @sales, winners, @rack)
+}
+
+fn record(edit sales: Sales, winners: [Bid], rack: Rack) {
+  claim are_recorded(winners, rack, old sales, sales)
+
+  for at, winner in winners {
+    invariant are_recorded(winners[..at], rack, old sales, sales)
+
+    sales.insert(sales.size() + 1, Sale.of(winner, rack))
+  }
+}
+
+// Edits the auction in a way that sells nothing.
 pub fn State.update<E>(edit self, make_edit: fn(edit Auction) fails E) {
   var auction = @auction()
   make_edit(edit auction)
+  @put_auction(auction)
+}
+
+// Brings the saved rack and the screen up to date as well.
+fn State.put_auction(edit self, take auction: Auction) {
   @rack = auction.rack
   board = messages.board(auction)
   shown = @screen()
