@@ -18,6 +18,12 @@ pub SaleIndexes is store.Indexes<Int, Sale> {
 // Sales are numbered from 1, in the order that they were made.
 pub type Sales = store.Table<Int, Sale, store.InMemory, SaleIndexes>
 
+pub spec fn are_numbered(sales: Sales) -> Bool {
+  every number: Int {
+    (sales.row(number) is not none) == (1 <= number <= sales.size())
+  }
+}
+
 // Whether this is the record of that winning bid, in every part.
 pub spec fn Sale.records(self, winner: Bid, rack: Rack) -> Bool {
   @rack == rack.number

@@ -4,7 +4,7 @@ import server/store
 import ./auction { Auction, DrawKey, Quote, Timing }
 import ./messages
 import ./rack { Rack }
-import ./sales { Sale, Sales }
+import ./sales { Sale, Sales, are_numbered }
 import ./terms { Name }
 import ./winners { Bid }
 
@@ -31,16 +31,43 @@ pub const database = saved_state.Database<State>.new()
 pub State is saved_state.Stored {
   // This runs after every change, and nothing is saved if a rule is broken.
   fn rules(before: State, after: State, edit tx: saved_state.Tx) {
-    tx.guard_rule(
+    sales_are_kept = tx.keeps_rule(
       "a sale is never changed or removed",
       after.sales.all_old_rows(before.sales, _ => false),
     )
+    proved require sales_are_kept
 
     floors_are_met =
       after.sales.all_new_values(before.sales, sale => sale, sale => sale.covers_floor(before.rack))
     tx.guard_rule("nothing is sold below its floor", floors_are_met)
+
+    if not tx.skips_proof {
+      proved require if before.is_valid() { after.is_valid() }
+
+      // The saved rack's floors and sold garments last until it's taken down.
+      proved require if before.is_valid() {
+        after.rack.number > before.rack.number or after.rack.follows(before.rack)
+      }
+
+      // No garment leaves the saved rack unless a sale is saved with it.
+      proved require if before.is_valid() and after.sales.size() == before.sales.size() {
+        after.rack.number > before.rack.number or after.rack.sold == before.rack.sold
+      }
+    }
   }
 }
+
+// The sales are numbered from 1 with no gaps, and the saved rack and the screen are up to date.
+pub spec fn State.is_valid(self) -> Bool {
+  are_numbered(@sales)
+    and if @auctions.row(only_row) is some(auction) {
+      auction.rack == @rack
+        and @screens.row(only_row) is some(screen)
+        and if messages.board(auction) returns board { screen.board == board }
+    }
+}
+
+pub proof fn new_state_is_valid() { claim State {}.is_valid() }
 
 // This has to be the first change after a start.
 pub fn State.set_up(edit self, timing: Timing, draw_key: DrawKey) {
@@ -67,8 +94,11 @@ pub fn State.sales_before_this_rack(self) -> Int {
 
 // A claim changes nothing that's saved or shown, so it's sealed until its round is settled.
 pub fn State.place_bid(edit self, buyer: Name, quote: Quote, now: MonotonicTime) {
-  edit auction = @auctions.get_to_edit(only_row) else panic("set_up comes first")
+  claim if (old self).is_valid() { @is_valid() }
+
+  var auction = @auction()
   auction.place_bid(buyer, quote, now)
+  @auctions.put(only_row, auction)
 }
 
 // Whether `sales` has one more sale than `earlier` for each winner, in order and under the next
@@ -89,6 +119,12 @@ pub fn State.advance(edit self, now: MonotonicTime) {
   claim Auction.advance.calls.size <= 1
   claim any Auction.advance(_, time) returned winners {
     time == now and are_recorded(winners, @rack, old @sales, @sales)
+  }
+
+  claim if (old self).is_valid() {
+    @is_valid()
+      and @rack.follows(old @rack)
+      and if @sales.size() == old @sales.size() { @rack.sold == old @rack.sold }
   }
 
   var auction = @auction()

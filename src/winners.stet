@@ -24,6 +24,7 @@ pub spec fn takings(bids: [Bid]) -> Int { bids.sum(bid => bid.price) }
 
 // All the garments that these bids are for.
 pub spec fn garments_in(bids: [Bid]) -> GarmentSet {
+  claim if bids.is_empty() { result == 0 }
   claim every position: Position {
     garment_set.has(result, position) == any bid in bids { garment_set.has(bid.garments, position) }
   }
