@@ -14,6 +14,7 @@ import ./auction { Auction, Timing }
 import ./auctioneer
 import ./state { State, database }
 import ./talk
+import ./watcher { Watcher }
 
 type TickLength = Duration where 50ms <= it <= 1m
 type Lag = Duration where 0s <= it <= 10s
@@ -27,6 +28,9 @@ data Options is cli.Cli {
 
 // A round is only settled where its winners are recorded.
 claim never uses Auction.advance except [State.advance]
+
+// A watcher only moves on where its news is sent.
+claim never uses Watcher.catch_up except [talk.Session.next_line]
 
 fn run_listener(address: net.Address, tokens: access.Tokens) {
   has_listened = listener.serve(

@@ -235,6 +235,34 @@ test "a rack is only cleared once its claims are settled, and its sales stay on 
   })
 }
 
+test "each sale is announced once to every watcher, over several rounds and racks" {
+  with_server(() => {
+    start_winter_sale()
+    expect sold_lines(send("early", "WATCH")).is_empty()
+    expect send("ann", "CLAIM 1 hat 1000\nCLAIM 1 hat 1000") == "OK\nOK"
+    wait(2300ms)
+    expect send("bo", "CLAIM 3 winter 5220") == "OK"
+    wait(3s)
+    for line in ["CLEAR", "GARMENT hat 700 700 0", "GARMENT tie 300 300 0", "START"] {
+      expect send("seller", line) == "OK"
+    }
+
+    expect send("cy", "CLAIM 5 tie 300") == "OK"
+    wait(3s)
+
+    sales: List<Text> = [
+      "SOLD 1 ann 1 hat 1000 hat",
+      "SOLD 2 bo 3 winter 5220 coat scarf",
+      "SOLD 3 cy 5 tie 300 tie",
+    ]
+    expect sold_lines(receive("early")) == sales
+    expect sold_lines(send("late", "WATCH")) == sales[2..]
+
+    // Asking again repeats nothing.
+    for screen in ["early", "late"] { expect sold_lines(send(screen, "WATCH")).is_empty() }
+  })
+}
+
 test "a pause stops the prices, and a quiet watcher stays connected" {
   with_server(() => {
     stock([])

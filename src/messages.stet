@@ -5,7 +5,10 @@ import ./sales { Sale, Sales }
 
 const page_size = 100
 
-pub fn sold(number: Int, sale: Sale) -> Text { sale_line("SOLD", number, sale) }
+// What a watcher is sent: a line for each new sale, and then the board.
+pub fn news(sales: [(Int, Sale)], board: Str) -> Text {
+  sales.map(((number, sale)) => sale_line("SOLD", number, sale)).join("") + board
+}
 
 // Its lines begin with another word, so that a watcher can't mistake them for new sales.
 pub fn sales_page(sales: Sales, after: Int) -> Text {

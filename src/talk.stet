@@ -47,6 +47,14 @@ pub fn handle_connection(edit connection: listener.Connection, tokens: access.To
 // A watcher is first sent what's new, and the result is none if there's more news before a line
 // arrives.
 fn Session.next_line(edit self, edit connection: listener.Connection) -> List<u8>? {
+  // What a watcher counts as sent is handed to its connection, once.
+  claim after Watcher.catch_up(_, _) returned text {
+    listener.Connection.send(_, text.bytes) called
+  }
+
+  claim listener.Connection.send.calls.size <= 1
+  claim if old @watcher is not none { Watcher.catch_up called }
+
   if edit @watcher is some(watcher) {
     connection.idle_timeout = forever  // A watcher may only listen. TCP keepalive drops a dead one.
     connection.send(watcher.catch_up(database.state()))

@@ -1,6 +1,7 @@
 // How far one screen has got. A client that reads slowly gets every sale but skips to the newest
 // board, so it needs no outbox and never holds up the others.
 import ./messages
+import ./sales { Sale, Sales, are_numbered }
 import ./state { State }
 
 pub type Watcher { version: Int = 0, last_sale: Int }
@@ -10,19 +11,41 @@ pub fn Watcher.new(state: State) -> Watcher {
   Watcher { last_sale: state.sales_before_this_rack() }
 }
 
-// Every sale changes the board, so its version covers both.
-pub fn Watcher.is_behind(self, state: State) -> Bool { state.screen().version != @version }
+pub fn Watcher.is_behind(self, state: State) -> Bool {
+  claim if state.sales.row(@last_sale + 1) is not none { result }
+
+  state.sales.has(@last_sale + 1) or state.screen().version != @version
+}
 
 // Returns the lines that the client hasn't been sent yet.
 pub fn Watcher.catch_up(edit self, state: State) -> Text {
+  // Each sale is announced once. The news starts where the last left off, and the next will start
+  // where this ends.
+  spec unsent = sales_after(state.sales, old @last_sale)
+  claim result
+    == if (old self).is_behind(state) { messages.news(unsent, state.screen().board) } else { "" }
+  claim @last_sale == old @last_sale + unsent.size
+  claim not @is_behind(state)
+
   if not @is_behind(state) { return "" }
-  var text = ""
-  for row in state.sales.all().after(@last_sale) {
-    text.add(messages.sold(row.key(), row.value()))
-    @last_sale = row.key()
+  new_sales = sales_after(state.sales, @last_sale)
+  screen = state.screen()
+  @last_sale += new_sales.size
+  @version = screen.version
+  messages.news(new_sales, screen.board)
+}
+
+// Returns every later sale once, with its number and in order.
+fn sales_after(sales: Sales, last: Int) -> List<(Int, Sale)> {
+  claim every at, (number, sale) in result { number == last + 1 + at and sales.row(number) == sale }
+  claim sales.row(last + 1 + result.size) is none
+  claim if are_numbered(sales) and last >= 0 { result.size == max(sales.size() - last, 0) }
+
+  var later = List<(Int, Sale)>(), number = last + 1
+  while sales.get(number) is some(sale) {
+    later.push((number, sale))
+    number += 1
   }
 
-  screen = state.screen()
-  @version = screen.version
-  text + screen.board
+  later
 }
