@@ -22,11 +22,20 @@ pub fn read_tokens() -> Tokens {
 }
 
 pub fn Tokens.sign_in_seller(self, socket: net.Conn, token: Str) -> Role {
+  claim if succeeds {
+    auth_throttle.verify_token_text(_, token, @seller) returned :valid(_)
+  }
+
   _ = owner(socket, token, @seller)
   :seller
 }
 
 pub fn Tokens.sign_in_buyer(self, socket: net.Conn, token: Str) -> Role {
+  claim if succeeds {
+    result is :buyer(name)
+      and auth_throttle.verify_token_text(_, token, @buyers) returned :valid(name)
+  }
+
   :buyer(Name.of(owner(socket, token, @buyers)) else panic("the names were checked at startup"))
 }
 

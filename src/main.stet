@@ -29,6 +29,13 @@ data Options is cli.Cli {
 // A round is only settled where its winners are recorded.
 claim never uses Auction.advance except [State.advance]
 
+// The auction has no other way in for a command or a claim, which might skip the test of who's
+// asking.
+claim never uses talk.manage except [talk.Session.respond]
+claim never uses State.update except [talk.manage, auctioneer.advance]
+claim never uses Auction.place_bid except [State.place_bid]
+claim never uses State.place_bid except [talk.Session.respond]
+
 // A watcher only moves on where its news is sent.
 claim never uses Watcher.catch_up except [talk.Session.next_line]
 

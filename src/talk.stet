@@ -3,11 +3,12 @@ import error
 import net
 import server/listener
 import server/rules
-import ./access { Role }
+import ./access { Role, Tokens }
+import ./auction { Auction }
 import ./messages
 import ./protocol
 import ./refusal { Refusal }
-import ./state { database }
+import ./state { State, database }
 import ./watcher { Watcher }
 
 const max_line_size = 4_096
@@ -23,7 +24,7 @@ pub const options: listener.Options = listener.Options {
 
 type Session { role: Role = :visitor, watcher: Watcher? = none }
 
-pub fn handle_connection(edit connection: listener.Connection, tokens: access.Tokens) {
+pub fn handle_connection(edit connection: listener.Connection, tokens: Tokens) {
   var session = Session {}
   loop {
     line = session.next_line(edit connection) else continue
@@ -70,12 +71,27 @@ fn Session.next_line(edit self, edit connection: listener.Connection) -> List<u8
   connection.read_line(max_line_size)
 }
 
-fn Session.respond(
-  edit self,
-  request: protocol.Request,
-  socket: net.Conn,
-  tokens: access.Tokens,
-) -> Text {
+fn Session.respond(edit self, request: protocol.Request, socket: net.Conn, tokens: Tokens) -> Text {
+  // Only the seller runs the sale, and it's their own command that's carried out.
+  claim before manage(command) { old @role is :seller and request == :manage(command) }
+  claim before messages.sales_page(_, _) { old @role is not :visitor }
+
+  // A claim is entered as it was sent, in the name of whoever signed in, at the time it arrived.
+  claim before State.place_bid(_, buyer, quote, now) {
+    old @role == :buyer(buyer) and request == :buy(quote) and Clock.monotonic returned now
+  }
+
+  // Only signing in changes who a client is.
+  claim @role == old @role or match request {
+    :sign_in_seller(token) => any Tokens.sign_in_seller(_, _, given) returned role {
+      given == token and @role == role
+    }
+    :sign_in_buyer(token) => any Tokens.sign_in_buyer(_, _, given) returned role {
+      given == token and @role == role
+    }
+    else => false
+  }
+
   match request {
     :watch => if @watcher is none { @watcher = Watcher(database.state()) }
     :sign_in_seller(token) => @role = tokens.sign_in_seller(socket, token)
@@ -99,6 +115,9 @@ fn Session.respond(
 }
 
 fn manage(command: protocol.SellerCommand) {
+  claim before Auction.add_garment(_, garment) { command == :add_garment(garment) }
+  claim before Auction.add_bundle(_, bundle) { command == :add_bundle(bundle) }
+
   database.change(rules.no_caller(), (state, _) => {
     state.update(auction => match command {
       :add_garment(garment) => auction.add_garment(garment)
