@@ -35,6 +35,12 @@ pub type Auction {
   claim every bid in @bids { not overlap(bid.garments, @rack.sold) }
   claim if @ticks.is_empty() { @bids.is_empty() }
 
+  // Nothing is offered or bid for below its floor.
+  claim every bid in @bids { @rack.accepts(bid.garments, bid.price) }
+  claim every tick in @ticks {
+    every offer in tick.offers.value { @rack.accepts(offer.garments, offer.price) }
+  }
+
   // Whatever is done, a sold garment stays sold and a floor stays as it is, for as long as their
   // rack is up.
   claim every method { @rack.number > old @rack.number or @rack.follows(old @rack) }
@@ -225,8 +231,9 @@ pub fn Auction.advance(edit self, now: MonotonicTime) -> List<Bid> {
     not overlap(winner.garments, old @rack.sold) and winner.garments & ~@rack.sold == 0
   }
 
-  // Nothing is sold but what they win.
+  // Nothing is sold but what they win, and each pays at least the floor.
   claim @rack.sold == old @rack.sold | garments_in(result)
+  claim every winner in result { (old @rack).accepts(winner.garments, winner.price) }
 
   // A round stays open until all of its ticks have expired, and then nothing would bring in more.
   spec is_over = every tick in old @ticks { not (old self).is_live(tick, now) }

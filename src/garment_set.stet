@@ -20,3 +20,10 @@ pub fn overlap(a: GarmentSet, b: GarmentSet) -> Bool {
 
   a & b != 0
 }
+
+// Whether a rack of this many garments has all of these.
+pub spec fn fits(set: GarmentSet, count: Int) -> Bool {
+  every position in 0..max_garments {
+    if has(set, position) { position < count }
+  }
+}

@@ -37,6 +37,7 @@ pub type Rack {
   pub readonly sold: GarmentSet = 0,
   pub readonly last_tick: TickCount = 0,  // Ticks count from 1, and no number is used twice.
 } where garments.size <= max_garments and bundles.size <= max_bundles
+  claim every bundle in @bundles { garment_set.fits(bundle.garments, @garments.size) }
   claim every method { @follows(old self) }
   claim every method except [add_garment] { @garments.size == old @garments.size }
   claim every method except [sell] { @sold == old @sold }
@@ -107,10 +108,15 @@ pub spec fn Rack.floor_of(self, set: GarmentSet) -> Int {
     .sum(at => if garment_set.has(set, at) { @garments[at].floor } else { 0 })
 }
 
+// Whether these garments are all on the rack, and the seller will take this price for them.
+pub spec fn Rack.accepts(self, set: GarmentSet, price: Int) -> Bool {
+  garment_set.fits(set, @garments.size) and price >= @floor_of(set)
+}
+
 // Lists what can be claimed: the unsold garments, and then the bundles that are still offered.
 pub fn Rack.offers(self) -> List<Offer> {
   claim every offer in result {
-    not overlap(offer.garments, @sold) and offer.price >= @floor_of(offer.garments)
+    not overlap(offer.garments, @sold) and @accepts(offer.garments, offer.price)
   }
 
   var offers = List<Offer>()
@@ -153,7 +159,7 @@ fn Rack.offer(self, name: Name, garments: GarmentSet, percent_off: Percent) -> O
 pub fn Rack.issue_tick(edit self) -> (Int, List<Offer>) {
   claim result.0 == @last_tick and @last_tick == old @last_tick + 1
   claim every offer in result.1 {
-    not overlap(offer.garments, @sold) and offer.price >= (old self).floor_of(offer.garments)
+    not overlap(offer.garments, @sold) and (old self).accepts(offer.garments, offer.price)
   }
 
   claim @sold == old @sold and @garments.size == old @garments.size
