@@ -3,6 +3,8 @@
 ## Open questions
 SPEC.md is a short brief, so these were decided here. The owner may want them otherwise.
 - **Who may buy?** A claim is a promise to pay, so a buyer needs a token from the seller. Anyone may watch. The server records who owes what, and takes no payment.
+- **May a rival see that a round is ending?** They can today. A tick that fails to come tells them that someone has claimed, while the last one can still be quoted for `--lag`. By default, after a claim on tick 1, tick 3 doesn't come at 2 s, and a rival can claim on tick 2 until 2.5 s. They can win that way with a bundle, and a fast connection has more time to try it. It was left so, since closing claims sooner would refuse slow buyers. Rounds that end on a fixed schedule would hide it, but prices would then hold even when nobody had claimed.
+- **May a price give away a floor?** It does today, since a price stops at its floor. A bundle whose discount would take it lower shows the sum of its floors at once, even before the sale starts, so a seller who wants them hidden should keep discounts small.
 - **How long is the "brief moment"?** Once a tick that someone quoted has expired, prices hold, and claims are collected until the newest tick expires too. By default that's 1 to 2.5 seconds after the first claim. Timing it from the first claim's arrival would be quicker, but would favor a fast connection.
 - **Who wins a tie?** Buyers who quote the same price for the same garments draw lots, since taking the first to arrive would reward a fast connection.
 - **When is a bundle withdrawn, and when is it repriced?** The seller chooses for each bundle.
@@ -16,13 +18,16 @@ SPEC.md is a short brief, so these were decided here. The owner may want them ot
 5. The winners are the compatible claims that bring in the most, and arriving first gives no advantage.
 6. Everyone sees the same winners and the same remaining rack, and a sale that was announced is never lost.
 7. Only the seller runs the sale, and nobody claims in another buyer's name.
+8. A claim is sealed. Until its round is settled, all that anyone else can learn is whether a tick that has expired was quoted, because the next tick comes only if none was. That tells them the oldest tick that was quoted, but not by whom, for what, at what price or how often. Afterwards they're told the winners, and never the claims that lost.
+9. A floor shows only in a price that it holds up. A garment's shows when its price falls by less than its drop, and a bundle's when it costs more than its discount would make it.
+10. Nobody can work out who will win a tie, and each tie is drawn afresh.
 
 ## Other rules
-- A claim is sealed until its round is settled, and can't be taken back. If a buyer claims the same garments at two prices, the higher one stands.
+- A claim can't be taken back. If a buyer claims the same garments at two prices, the higher one stands.
 - A buyer may claim any number of offers, even overlapping ones, and may win any that are compatible.
 - If different choices of winners would bring in the same, the one with the largest bundle wins. After that it goes by position on the rack.
 - A bundle's discount is rounded down to a whole cent.
-- An offer that reaches its floor stays on sale there. Buyers aren't told what the floors are.
+- An offer that reaches its floor stays on sale there.
 - A garment or a bundle can be added during a sale, and appears in the next tick. Nothing can be edited or removed, except by clearing the rack.
 - Garments and bundles share one set of names, and a name can't be used again until the rack is cleared.
 - Tick numbers and sale numbers are never used again, even on a new rack or after a restart.

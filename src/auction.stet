@@ -54,7 +54,10 @@ pub type Auction {
   claim every method { @timing == old @timing and @draw_key == old @draw_key }
 
   // Nothing else adds or drops a bid, or changes what a tick offers.
-  claim every method except [place_bid, advance, settle] { @bids == old @bids }
+  claim every method except [place_bid, advance, settle] {
+    @bids == old @bids and @earliest_quoted == old @earliest_quoted
+  }
+
   claim every method except [advance, settle] {
     @ticks.size == old @ticks.size and every at in 0..@ticks.size {
       @ticks[at].number == (old @ticks)[at].number and @ticks[at].offers == (old @ticks)[at].offers
@@ -149,6 +152,11 @@ pub fn Auction.place_bid(edit self, buyer: Name, quote: Quote, now: MonotonicTim
   claim if fails { identical(self, old self) }
   claim if not 1 <= quote.tick <= old @rack.last_tick { fails }
 
+  // Apart from the bid, all that's kept of a claim is whether its tick is the oldest one quoted.
+  claim if succeeds {
+    @earliest_quoted == min(old @earliest_quoted else quote.tick, quote.tick)
+  }
+
   // The only bid that can be added is this buyer's, just as they quoted it.
   claim every bid in @bids {
     (old @bids).has(bid)
@@ -221,6 +229,12 @@ fn Auction.next_tick_time(self) -> MonotonicTime? {
   newest.shown_at + @timing.tick
 }
 
+// Whether a claim in this round quoted a tick that has now expired.
+pub spec fn Auction.has_expired_quote(self, now: MonotonicTime) -> Bool {
+  @earliest_quoted is some(number)
+    and every tick in @ticks { tick.number != number or not @is_live(tick, now) }
+}
+
 // Does whatever is due, and returns the winners if that settles a round. However late it's called,
 // prices fall by one step at most.
 pub fn Auction.advance(edit self, now: MonotonicTime) -> List<Bid> {
@@ -244,6 +258,8 @@ pub fn Auction.advance(edit self, now: MonotonicTime) -> List<Bid> {
       if is_choice_from(other, old @bids) { takings(other) <= takings(result) }
     }
   }
+
+  claim @earliest_quoted == if is_over { none } else { old @earliest_quoted }
 
   // No tick is dropped early, and a new one asks at least the floor for everything.
   claim every tick in old @ticks {

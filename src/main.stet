@@ -12,6 +12,7 @@ import server/saved_state
 import ./access
 import ./auction { Auction, Timing }
 import ./auctioneer
+import ./sealed_claims
 import ./state { State, database }
 import ./talk
 import ./watcher { Watcher }

@@ -138,7 +138,7 @@ test "a tick can be quoted for just as long as --tick and --lag say" {
     start_winter_sale()
     wait(tick + lag - 150ms)
 
-    // This is 50 ms early, and the next 50 ms late.
+    // This one has 50 ms to spare.
     expect send("ann", "CLAIM 1 coat 5000") == "OK"
     expect send("bo", "CLAIM 1 winter 7200") == "ERR expired"
     wait(tick + lag)
@@ -369,6 +369,67 @@ test "a line that isn't a command closes the connection, and the lines after it 
 test "a line that's too long closes the connection" {
   with_server(() => {
     expect send("stranger", "GARMENT {"x".repeat(5_000)}") == "BYE too_long"
+  })
+}
+
+// ## Secrets
+
+// Runs a sale on a new server, where Ann sends `anns_lines` during tick 1. Bo watches, and sends
+// `bos_lines` every half second. This returns what he has been sent each time, up to `end`.
+fn seen_by_bo(
+  folder: Str,
+  rack: [Str],
+  anns_lines: Str,
+  bos_lines: Str,
+  end: Duration,
+) -> List<Text> {
+  restart_with(["--data", folder])
+  stock(rack)
+  for name in ["ann", "bo"] { sign_in(name) }
+  var seen: List<Text> = [send("bo", "WATCH")]
+  started = checkpoint().at
+  expect send("seller", "START") == "OK"
+  _ = send("ann", anns_lines)
+
+  // These times fall between the ticks and their expiries, since a scene's own timing wanders by a
+  // few milliseconds.
+  for ms in 700..end.ms() by 500 {
+    wait(Duration.from_ms(started + ms - checkpoint().at))
+    seen.push(send("bo", bos_lines))
+  }
+
+  for name in ["seller", "ann", "bo"] { close(name) }
+  seen
+}
+
+// Some of these are taken, and the rest are refused for one reason or another as time goes by.
+const probes = "CLAIM 2 coat 4500\nCLAIM 2 winter 6570\nCLAIM 1 coat 4999\nCLAIM 3 hat 800\nSALES 0"
+
+test "a rival can't tell what was claimed, or how often, until the round is settled" {
+  with_server(() => {
+    many = "CLAIM 1 coat 5000\nCLAIM 1 winter 7200\nCLAIM 1 pair 6000"
+    seen = seen_by_bo("one", winter_rack, "CLAIM 1 hat 1000", probes, 2500ms)
+    expect seen.size == 5 and seen[4] == "OK\nOK\nERR expired\nERR unissued\nOK 0"
+    expect seen_by_bo("many", winter_rack, many, probes, 2500ms) == seen
+  })
+}
+
+test "a rival can't tell that there was a claim until a tick is held back" {
+  with_server(() => {
+    seen = seen_by_bo("none", winter_rack, "SALES 0", probes, 2s)
+    expect seen_by_bo("one", winter_rack, "CLAIM 1 coat 5000", probes, 2s) == seen
+  })
+}
+
+// NOTES.md asks the owner whether this is acceptable.
+test "a rival who sees that a tick is held back can still claim on the last one" {
+  with_server(() => {
+    start_winter_sale()
+    expect send("ann", "CLAIM 1 coat 5000") == "OK"
+    wait(1900ms)
+    expect send("bo", "WATCH").starts_with("OK\nTICK 2 ")
+    expect send("bo", "CLAIM 2 winter 6570") == "OK"
+    expect sold_lines(receive_until("bo", "SOLD")) == ["SOLD 1 bo 2 winter 6570 coat hat scarf"]
   })
 }
 

@@ -1,5 +1,6 @@
 // Parses a client's line into a request. README.md describes the protocol.
 import ./auction { Quote }
+import ./commands { SellerCommand }
 import ./rack { Bundle, BundleKind, Garment }
 import ./refusal { Refusal }
 import ./terms { Cents, Name, Percent, Price }
@@ -11,8 +12,6 @@ pub type Request =
   | list_sales(after: Int)
   | buy(Quote)
   | manage(SellerCommand)
-
-pub type SellerCommand = add_garment(Garment) | add_bundle(Bundle) | start | pause | clear
 
 pub fn parse(line: [u8]) -> Request fails Refusal {
   words = (line.utf8() else fail Refusal.unknown).words().list()

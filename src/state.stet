@@ -94,6 +94,7 @@ pub fn State.sales_before_this_rack(self) -> Int {
 
 // A claim changes nothing that's saved or shown, so it's sealed until its round is settled.
 pub fn State.place_bid(edit self, buyer: Name, quote: Quote, now: MonotonicTime) {
+  claim identical(self, State { ..old self, auctions: @auctions })
   claim if (old self).is_valid() { @is_valid() }
 
   var auction = @auction()
@@ -152,6 +153,11 @@ pub fn State.update<E>(edit self, make_edit: fn(edit Auction) fails E) {
 
 // Brings the saved rack and the screen up to date as well.
 fn State.put_auction(edit self, take auction: Auction) {
+  // Watchers hear of it exactly when the board has changed.
+  claim @screen().version
+    == (old self).screen().version
+      + if @screen().board == (old self).screen().board { 0 } else { 1 }
+
   @rack = auction.rack
   board = messages.board(auction)
   shown = @screen()

@@ -4,7 +4,7 @@ import net
 import server/listener
 import server/rules
 import ./access { Role, Tokens }
-import ./auction { Auction }
+import ./commands { SellerCommand }
 import ./messages
 import ./protocol
 import ./refusal { Refusal }
@@ -114,18 +114,11 @@ fn Session.respond(edit self, request: protocol.Request, socket: net.Conn, token
   "OK\n"
 }
 
-fn manage(command: protocol.SellerCommand) {
-  claim before Auction.add_garment(_, garment) { command == :add_garment(garment) }
-  claim before Auction.add_bundle(_, bundle) { command == :add_bundle(bundle) }
+fn manage(command: SellerCommand) {
+  claim before commands.carry_out(given, _) { given == command }
 
   database.change(rules.no_caller(), (state, _) => {
-    state.update(auction => match command {
-      :add_garment(garment) => auction.add_garment(garment)
-      :add_bundle(bundle) => auction.add_bundle(bundle)
-      :start => auction.start()
-      :pause => auction.pause()
-      :clear => auction.clear()
-    })
+    state.update(auction => commands.carry_out(command, edit auction))
   })
 }
 
