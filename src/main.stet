@@ -12,6 +12,7 @@ import server/saved_state
 import ./access
 import ./auction { Auction, Timing }
 import ./auctioneer
+import ./hidden_floors
 import ./sealed_claims
 import ./state { State, database }
 import ./talk

@@ -433,6 +433,36 @@ test "a rival who sees that a tick is held back can still claim on the last one"
   })
 }
 
+test "a buyer can't tell where the floors are until a price reaches one" {
+  without_floors = [
+    "GARMENT coat 5000 0 500",
+    "GARMENT hat 1000 0 100",
+    "GARMENT scarf 2000 0 100",
+    "BUNDLE winter 10 coat hat scarf",
+    "SET pair 0 coat hat",
+  ]
+  guesses = "CLAIM 2 coat 2999\nCLAIM 3 coat 3000\nCLAIM 3 winter 1\nSALES 0"
+  with_server(() => {
+    seen = seen_by_bo("floors", winter_rack, "CLAIM 1 scarf 2000", guesses, 5s)
+    other = seen_by_bo("none", without_floors, "CLAIM 1 scarf 2000", guesses, 5s)
+    expect seen.any(text => text.contains("SOLD 1 ann"))
+
+    // The first price that a floor holds up is the repriced bundle's, in tick 5.
+    expect seen.find_where(text => text.contains("TICK 5")) is some(at)
+      and seen[..at] == other[..at]
+      and seen[at].contains("OFFER winter 3500")
+      and other[at].contains("OFFER winter 3240")
+  })
+}
+
+// NOTES.md asks the owner whether this is acceptable.
+test "a deep discount shows a bundle's floor before the sale starts" {
+  with_server(() => {
+    stock(["GARMENT coat 5000 3000 500", "GARMENT hat 1000 500 100", "SET pair 50 coat hat"])
+    expect send("screen", "WATCH").ends_with("OFFER pair 3500 coat hat")
+  })
+}
+
 // ## Failures
 
 test "a restart voids the claims that weren't settled, and expires their ticks" {

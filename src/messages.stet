@@ -2,6 +2,7 @@
 import ./auction { Auction }
 import ./rack { Offer, Rack }
 import ./sales { Sale, Sales }
+import ./terms { Name }
 
 const page_size = 100
 
@@ -29,9 +30,14 @@ pub fn board(auction: Auction) -> Text {
 }
 
 fn listing(heading: Str, offers: [Offer], rack: Rack) -> Text {
+  named_listing(heading, offers, offers.map(offer => rack.names_of(offer.garments)))
+}
+
+// This isn't given the rack, so it can't show a floor.
+fn named_listing(heading: Str, offers: [Offer], garments: [List<Name>]) -> Text {
   var text = "{heading} {offers.size}\n"
-  for offer in offers {
-    text.add("OFFER {offer.name} {offer.price} {rack.names_of(offer.garments).join(" ")}\n")
+  for at, offer in offers {
+    text.add("OFFER {offer.name} {offer.price} {garments[at].join(" ")}\n")
   }
 
   text

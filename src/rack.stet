@@ -1,4 +1,6 @@
 // The seller's rack: its garments and bundles, their prices, and which garments have been sold.
+part proofs/rack
+
 import server/store
 import ./garment_set { GarmentSet, max_garments, overlap }
 import ./refusal { Refusal }
@@ -119,13 +121,22 @@ pub fn Rack.offers(self) -> List<Offer> {
     not overlap(offer.garments, @sold) and @accepts(offer.garments, offer.price)
   }
 
+  claim @has_priced(result, @listings())
+
   var offers = List<Offer>()
   for position, garment in @garments {
+    invariant @has_priced(offers, @garment_listings(position))
+
     garments = garment_set.only(position)
     if not overlap(garments, @sold) { offers.push(@offer(garment.name, garments, 0)) }
   }
 
-  for bundle in @bundles {
+  for at, bundle in @bundles {
+    invariant @has_priced(
+      offers,
+      @garment_listings(@garments.size) + bundle_listings(@bundles[..at], @sold),
+    )
+
     unsold = bundle.garments & ~@sold
     is_offered = match bundle.kind {
       :repriced => unsold.count_ones() >= 2
@@ -141,7 +152,8 @@ pub fn Rack.offers(self) -> List<Offer> {
 // A discount is rounded down to a whole cent, and stops at the floor.
 fn Rack.offer(self, name: Name, garments: GarmentSet, percent_off: Percent) -> Offer {
   proved require garments != 0
-  claim result.garments == garments and result.price >= @floor_of(garments)
+  claim result.name == name and result.garments == garments
+  claim result.price == max(@discounted(garments, percent_off), @floor_of(garments))
 
   var full_price = 0, floor = 0
   for position, garment in @garments {
@@ -162,10 +174,12 @@ pub fn Rack.issue_tick(edit self) -> (Int, List<Offer>) {
     not overlap(offer.garments, @sold) and (old self).accepts(offer.garments, offer.price)
   }
 
+  claim (old self).has_priced(result.1, (old self).listings())
   claim @sold == old @sold and @garments.size == old @garments.size
   claim every at in 0..@garments.size {
     @garments[at].floor == (old @garments)[at].floor
-      and @garments[at].price <= (old @garments)[at].price
+      and @garments[at].price
+        == max((old @garments)[at].price - @garments[at].drop, @garments[at].floor)
   }
 
   offers = @offers()

@@ -19,7 +19,7 @@ pub proof fn claims_are_not_on_the_board(a: Auction, b: Auction) {
   claim messages.board(a) == messages.board(b)
 }
 
-fn reply_to_claim(
+pub fn reply_to_claim(
   edit auction: Auction,
   buyer: Name,
   quote: Quote,
