@@ -20,7 +20,7 @@ SPEC.md is a short brief, so these were decided here. The owner may want them ot
 7. Only the seller runs the sale, and nobody claims in another buyer's name.
 8. A claim is sealed. Until its round is settled, all that anyone else can learn is whether a tick that has expired was quoted, because the next tick comes only if none was. That tells them the oldest tick that was quoted, but not by whom, for what, at what price or how often. Afterwards they're told the winners, and never the claims that lost.
 9. A floor shows only in a price that it holds up. A garment's shows when its price falls by less than its drop, and a bundle's when it costs more than its discount would make it.
-10. Nobody can work out who will win a tie, and each tie is drawn afresh.
+10. When buyers quote the same price for the same garments, nobody can work out who will win, and each such tie is drawn afresh.
 
 ## Other rules
 - A claim can't be taken back. If a buyer claims the same garments at two prices, the higher one stands.

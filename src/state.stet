@@ -6,7 +6,7 @@ import ./messages
 import ./rack { Rack }
 import ./sales { Sale, Sales, are_numbered }
 import ./terms { Name }
-import ./winners { Bid }
+import ./winners { Bid, garments_in }
 
 // The key of a table that has just one row.
 const only_row = 0
@@ -94,6 +94,10 @@ pub fn State.sales_before_this_rack(self) -> Int {
 
 // A claim changes nothing that's saved or shown, so it's sealed until its round is settled.
 pub fn State.place_bid(edit self, buyer: Name, quote: Quote, now: MonotonicTime) {
+  claim before Auction.place_bid(_, given_buyer, given_quote, time) {
+    given_buyer == buyer and given_quote == quote and time == now
+  }
+
   claim identical(self, State { ..old self, auctions: @auctions })
   claim if (old self).is_valid() { @is_valid() }
 
@@ -117,9 +121,12 @@ spec fn are_recorded(winners: [Bid], rack: Rack, earlier: Sales, sales: Sales) -
 
 // Does whatever is due, and records any sales.
 pub fn State.advance(edit self, now: MonotonicTime) {
+  // Each winner is recorded once, and their garments leave the rack in the same change.
   claim Auction.advance.calls.size <= 1
   claim any Auction.advance(_, time) returned winners {
-    time == now and are_recorded(winners, @rack, old @sales, @sales)
+    time == now
+      and are_recorded(winners, @rack, old @sales, @sales)
+      and @rack.sold == (old self).auction().rack.sold | garments_in(winners)
   }
 
   claim if (old self).is_valid() {
