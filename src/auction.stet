@@ -189,7 +189,16 @@ fn Auction.garments_quoted(self, quote: Quote, now: MonotonicTime) -> GarmentSet
     if @is_on_offer(quote, garments, now) { succeeds }
   }
 
-  for tick in @ticks {
+  for at, tick in @ticks {
+    // No earlier tick had the offer. The proof is slow to find this by itself.
+    invariant every earlier in @ticks[..at] {
+      earlier.number != quote.tick
+        or not @is_live(earlier, now)
+        or every offer in earlier.offers.value {
+          offer.name != quote.offer or offer.price != quote.price
+        }
+    }
+
     if tick.number != quote.tick or now >= @timing.expiry_of(tick) { continue }
     for offer in tick.offers.value {
       if offer.name == quote.offer and offer.price == quote.price { return offer.garments }

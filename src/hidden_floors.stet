@@ -42,9 +42,7 @@ pub proof fn floors_are_not_on_the_board(a: Auction, b: Auction) {
   require not a.ticks.is_empty() or a.rack.offers() == b.rack.offers()
   claim messages.board(a) == messages.board(b)
 
-  prove every set: GarmentSet { a.rack.names_in(set) == b.rack.names_in(set) } by {
-    rack.names_match(a.rack, b.rack, set)
-  }
+  prove every set: GarmentSet { a.rack.names_in(set) == b.rack.names_in(set) }
 }
 
 // A buyer can't find a floor by trying prices.

@@ -144,11 +144,7 @@ pub fn State.advance(edit self, now: MonotonicTime) {
 fn record(edit sales: Sales, winners: [Bid], rack: Rack) {
   claim are_recorded(winners, rack, old sales, sales)
 
-  for at, winner in winners {
-    invariant are_recorded(winners[..at], rack, old sales, sales)
-
-    sales.insert(sales.size() + 1, Sale.of(winner, rack))
-  }
+  for winner in winners { sales.insert(sales.size() + 1, Sale.of(winner, rack)) }
 }
 
 // Edits the auction in a way that sells nothing.

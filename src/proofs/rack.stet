@@ -77,10 +77,6 @@ pub proof fn offers_match(a: Rack, b: Rack, a_offers: [Offer], b_offers: [Offer]
   claim a_offers == b_offers
 
   garment_listings_match(a, b, a.garments.size)
-  prove a.listings() == b.listings()
-  prove every at in 0..a_offers.size { a_offers[at] == b_offers[at] } by {
-    discounts_match(a, b, a.listings()[at].garments, a.listings()[at].percent_off)
-  }
 }
 
 proof fn garment_listings_match(a: Rack, b: Rack, count: Int) {
@@ -88,14 +84,4 @@ proof fn garment_listings_match(a: Rack, b: Rack, count: Int) {
   claim a.garment_listings(count) == b.garment_listings(count)
 
   if count > 0 { garment_listings_match(a, b, count - 1) }
-}
-
-proof fn discounts_match(a: Rack, b: Rack, set: GarmentSet, percent_off: Int) {
-  require a.differs_only_in_floors(b)
-  claim a.discounted(set, percent_off) == b.discounted(set, percent_off)
-}
-
-pub proof fn names_match(a: Rack, b: Rack, set: GarmentSet) {
-  require a.differs_only_in_floors(b)
-  claim a.names_in(set) == b.names_in(set)
 }
