@@ -1,6 +1,6 @@
 // Proves that a floor only shows in a price that it holds up. Nothing calls this code.
 //
-// Each proof takes two racks that differ only in their floors, and compares what a buyer is sent.
+// Each proof takes two racks with different floors, and compares what a buyer is sent.
 import ./auction { Auction, Quote }
 import ./garment_set { GarmentSet }
 import ./messages
@@ -45,7 +45,7 @@ pub proof fn floors_are_not_on_the_board(a: Auction, b: Auction) {
   prove every set: GarmentSet { a.rack.names_in(set) == b.rack.names_in(set) }
 }
 
-// A buyer can't find a floor by trying prices.
+// A buyer can't find a floor by trying prices, since the reply depends on nothing on the rack.
 pub fn floors_change_no_reply(
   edit a: Auction,
   edit b: Auction,
@@ -53,7 +53,7 @@ pub fn floors_change_no_reply(
   quote: Quote,
   now: MonotonicTime,
 ) -> Bool fails nothing {
-  claim if (old a.rack).differs_only_in_floors(old b.rack)
+  claim if old a.rack.last_tick == old b.rack.last_tick
       and old a.ticks == old b.ticks
       and old a.timing == old b.timing {
     result
