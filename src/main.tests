@@ -535,6 +535,17 @@ test "a claim that arrives in time counts, even if it waits for a slow disk unti
   })
 }
 
+test "claims that are sent together all count, even if the first waits for a slow disk" {
+  with_server(() => {
+    start_winter_sale()
+    set_disk_fault(:slow(1s))
+    wait(1100ms)  // Tick 2 is being saved.
+    expect send("ann", "CLAIM 1 coat 5000\nCLAIM 1 hat 1000") == "OK\nOK"
+    wait(5s)
+    expect send("ann", "SALES 0") == "OK 2\nSALE 1 ann 1 coat 5000 coat\nSALE 2 ann 1 hat 1000 hat"
+  })
+}
+
 test "a watcher that stops reading holds up nobody, and later gets every sale" {
   with_server(() => {
     start_winter_sale()
