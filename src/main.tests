@@ -546,6 +546,81 @@ test "claims that are sent together all count, even if the first waits for a slo
   })
 }
 
+// What a buyer may send. Each claim quotes tick 1, for a garment that no other claim is for.
+type Ask = good_claim | wrong_price | malformed | watch | list_sales | sign_in_as_cy
+
+// Who writes next. The seller hangs up a garment, which gives the disk more to do.
+type Turn = ann([Ask; 3]) | bo([Ask; 3]) | seller
+
+type SyncTenths = Int where 1 <= it <= 30
+
+data Client { buyer: Text, received: Text = "", replies_owed: List<Text> = [] }
+
+// Nobody waits for a reply before they write again. Tick 1 expires between two of the turns.
+test "a claim counts exactly if it's sent in time, whatever the disk is doing or was sent before" (
+  sync: SyncTenths,
+  turns: [Turn; 12],
+) {
+  set_time_limit(120s)
+  with_server(() => {
+    for name in ["seller", "ann", "bo"] { sign_in(name) }
+    _ = send("seller", List.filled_by(36, i => "GARMENT g{i} 50 0 1").join("\n"))
+    var clients = Map.of(["ann", "bo"], name => (name, Client { buyer: name }))
+    var sales = List<Text>()
+    started = checkpoint().at
+    expect send("seller", "START") == "OK"
+    set_disk_fault(:slow(100ms * sync))
+
+    for at, turn in turns {
+      ms = 350 + 150 * at
+      wait(Duration.from_ms(started + ms - checkpoint().at))
+      (name, asks) = match turn {
+        :ann(asks) => ("ann", asks)
+        :bo(asks) => ("bo", asks)
+        :seller => {
+          _ = write_bytes("seller", "GARMENT extra{at} 9 9 0\n", 1ms)
+          continue
+        }
+      }
+
+      edit client = clients.get(name) else panic("both buyers have a client")
+      var lines = ""
+      for place, ask in asks {
+        garment = "g{3 * at + place}"
+        (line, reply) = match ask {
+          :good_claim => ("CLAIM 1 {garment} 50", if ms < 1500 { "OK" } else { "ERR expired" })
+          :wrong_price =>
+            ("CLAIM 1 {garment} 49", if ms < 1500 { "ERR price" } else { "ERR expired" })
+          :malformed => ("CLAIM 1", "ERR bad")
+          :watch => ("WATCH", "OK")
+          :list_sales => ("SALES 0", "OK 0")
+          :sign_in_as_cy => ("BUYER {token("cy")}", "OK")
+        }
+
+        if ask is :sign_in_as_cy { client.buyer = "cy" }
+        if ask is :good_claim and reply == "OK" {
+          sales.push("SOLD {sales.size + 1} {client.buyer} 1 {garment} 50 {garment}")
+        }
+
+        lines.add("{line}\n")
+        client.replies_owed.push(reply)
+      }
+
+      client.received.add(write_bytes(name, lines, 1ms).bytes().utf8_lossy())
+    }
+
+    set_disk_fault(:ok)
+    wait(10s)
+    for name, client in clients {
+      received = client.received + receive(name)
+      replies = received.lines().filter(line => line.starts_with("OK") or line.starts_with("ERR"))
+      expect replies.join("\n") == client.replies_owed.join("\n")
+    }
+
+    expect sold_lines(send("screen", "WATCH")) == sales
+  })
+}
+
 test "a watcher that stops reading holds up nobody, and later gets every sale" {
   with_server(() => {
     start_winter_sale()
