@@ -1,7 +1,8 @@
 // The background task that moves the sale along on time.
 import tasks
 import server/rules
-import ./state { database }
+import ./inbox
+import ./state { State, database }
 
 const retry_delay = 1s
 
@@ -26,9 +27,14 @@ fn take_next_step() {
 }
 
 fn advance() {
+  // A tick mustn't be dropped while a claim that quoted it in time is still waiting.
+  claim before State.advance(_, now) { inbox.wait_for_claims_before(now) returned true }
+
+  now = Clock.monotonic()
+  if not inbox.wait_for_claims_before(now) { return }
   next_tick = database.change(rules.no_caller(), (state, _) => {
     number = state.auction().rack.last_tick + 1
-    state.advance(Clock.monotonic())
+    state.advance(now)
     number
   })
 

@@ -12,7 +12,9 @@ import server/saved_state
 import ./access
 import ./auction { Auction, Timing }
 import ./auctioneer
+import ./entry { Entry }
 import ./hidden_floors
+import ./inbox { Inbox }
 import ./sealed_claims
 import ./state { State, database }
 import ./talk
@@ -35,8 +37,8 @@ claim never uses Auction.advance except [State.advance]
 // asking.
 claim never uses talk.manage except [talk.Session.respond]
 claim never uses State.update except [talk.manage, auctioneer.advance]
-claim never uses Auction.place_bid except [State.place_bid]
-claim never uses State.place_bid except [talk.Session.respond]
+claim never uses Auction.place_bid except [State.place_bids]
+claim never uses Entry.new except [talk.Session.respond]
 
 // A watcher only moves on where its news is sent.
 claim never uses Watcher.catch_up except [talk.Session.next_line]
@@ -49,7 +51,7 @@ fn run_listener(address: net.Address, tokens: access.Tokens) {
     port => Console.line("listening on {address.line_with_port(port)}"),
     connection => talk.handle_connection(edit connection, tokens),
     talk.send_goodbye,
-    background: auctioneer.run,
+    background: () => _ = tasks.all(auctioneer.run, inbox.enter_claims),
   )
   if not has_listened { tasks.quit(1) }
 }
@@ -71,7 +73,7 @@ fn main() {
   options = cli.read<Options>("sale")
   tokens = access.read_tokens()
   data: Path = options.data?.path() else "data"
-  with saved_state.Store = database.open_in(data, saved_state.Options {}) {
+  with saved_state.Store = database.open_in(data, saved_state.Options {}), Inbox = inbox.Claims() {
     timing = Timing { tick: options.tick, lag: options.lag }
     database.change(rules.no_caller(), (state, _) => state.set_up(timing, Random.bytes(32)))
     database.upkeep().run(() => run_listener(options.listen, tokens))

@@ -1,11 +1,11 @@
 // The server's state, and the rules that every change to it has to follow.
 import server/saved_state
 import server/store
-import ./auction { Auction, DrawKey, Quote, Timing }
+import ./auction { Auction, DrawKey, Timing }
+import ./entry { Entry, Outcome }
 import ./messages
 import ./rack { Rack }
 import ./sales { Sale, Sales, are_numbered }
-import ./terms { Name }
 import ./winners { Bid, garments_in }
 
 // The key of a table that has just one row.
@@ -93,17 +93,29 @@ pub fn State.sales_before_this_rack(self) -> Int {
 }
 
 // A claim changes nothing that's saved or shown, so it's sealed until its round is settled.
-pub fn State.place_bid(edit self, buyer: Name, quote: Quote, now: MonotonicTime) {
-  claim before Auction.place_bid(_, given_buyer, given_quote, time) {
-    given_buyer == buyer and given_quote == quote and time == now
+pub fn State.place_bids(edit self, entries: [Entry]) -> List<Outcome> {
+  claim before Auction.place_bid(_, buyer, quote, time) {
+    any entry in entries {
+      entry.buyer == buyer and entry.quote == quote and entry.arrived_at == time
+    }
   }
 
+  claim result.size == entries.size
   claim identical(self, State { ..old self, auctions: @auctions })
   claim if (old self).is_valid() { @is_valid() }
 
-  var auction = @auction()
-  auction.place_bid(buyer, quote, now)
+  var auction = @auction(), outcomes = List<Outcome>()
+  for entry in entries { outcomes.push(place_bid(edit auction, entry)) }
   @auctions.put(only_row, auction)
+  outcomes
+}
+
+fn place_bid(edit auction: Auction, entry: Entry) -> Outcome {
+  auction.place_bid(entry.buyer, entry.quote, entry.arrived_at) catch refusal {
+    return :refused(refusal)
+  }
+
+  :taken
 }
 
 // Whether `sales` has one more sale than `earlier` for each winner, in order and under the next

@@ -1,8 +1,8 @@
 // These tests break each of the store's rules on purpose, which the auction never does.
 import ./rack { Garment }
-import ./terms
+import ./terms { Name, Price }
 
-fn sale(garments: List<Name>, price: terms.Price, rack: Int = 1) -> Sale {
+fn sale(garments: List<Name>, price: Price, rack: Int = 1) -> Sale {
   Sale { rack, buyer: "ann", tick: 1, offer: "any", price, garments }
 }
 

@@ -5,10 +5,12 @@ import server/listener
 import server/rules
 import ./access { Role, Tokens }
 import ./commands { SellerCommand }
+import ./entry { Entry }
+import ./inbox { Inbox }
 import ./messages
 import ./protocol
 import ./refusal { Refusal }
-import ./state { State, database }
+import ./state { database }
 import ./watcher { Watcher }
 
 const max_line_size = 4_096
@@ -77,7 +79,7 @@ fn Session.respond(edit self, request: protocol.Request, socket: net.Conn, token
   claim before messages.sales_page(_, _) { old @role is not :visitor }
 
   // A claim is entered as it was sent, in the name of whoever signed in, at the time it arrived.
-  claim before State.place_bid(_, buyer, quote, now) {
+  claim before Entry.new(buyer, quote, now) {
     old @role == :buyer(buyer) and request == :buy(quote) and Clock.monotonic returned now
   }
 
@@ -102,8 +104,13 @@ fn Session.respond(edit self, request: protocol.Request, socket: net.Conn, token
     }
     :buy(quote) => {
       :buyer(name) = @role else fail Refusal.denied
-      arrived_at = Clock.monotonic()  // The change may run later, or more than once.
-      database.change(rules.no_caller(), (state, _) => state.place_bid(name, quote, arrived_at))
+      ticket = Inbox.add(Entry(name, quote, Clock.monotonic()))
+      _ = inbox.claims_answered.wait_until(forever, () => ticket.outcome() is not none)
+      match ticket.outcome() else :store_failed {
+        :taken => {}
+        :refused(reason) => fail reason
+        :store_failed => fail error.new(503, "down", "the claim may not have been entered")
+      }
     }
     :manage(command) => {
       if @role is not :seller { fail Refusal.denied }

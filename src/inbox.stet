@@ -1,0 +1,78 @@
+// The claims that have arrived but aren't in the round yet. Entering one is a change to the store,
+// which waits for any save that's under way, so they queue here and a clerk enters them.
+import tasks
+import server/rules
+import ./entry { Entry, Outcome }
+import ./state { database }
+
+const max_batch_size = 1_000  // Nothing else runs while a batch is entered.
+
+const claim_added = tasks.Notify.new()
+pub const claims_answered = tasks.Notify.new()
+
+pub shared port Inbox = Claims { add, oldest, answer_oldest, has_any_before, outcome, forget }
+
+// Claims are numbered in the order that they arrive.
+pub type Claims {
+  waiting: Deque<Entry> = Deque(),  // A claim stays here until it's answered.
+  answered_count: Int = 0,
+  outcomes: Map<Int, Outcome?> = Map(),  // There's a key for each ticket that's still held.
+}
+
+// Gets a claim's outcome. The claim is entered even if its ticket is dropped.
+pub unique type Ticket { number: Int } cleanup Inbox.forget(number)
+
+pub fn Claims.new() -> Claims { Claims {} }
+
+fn Claims.add(edit self, take entry: Entry) -> Ticket {
+  number = @answered_count + @waiting.size
+  @waiting.push_back(entry)
+  @outcomes[number] = none
+  claim_added.wake_all()
+  Ticket { number }
+}
+
+fn Claims.oldest(self, max_count: Size) -> List<Entry> {
+  List.filled_by(min(@waiting.size, max_count), at => @waiting[at])
+}
+
+fn Claims.answer_oldest(edit self, outcomes: [Outcome]) {
+  for outcome in outcomes {
+    @waiting.pop_front()
+    if @outcomes.has(@answered_count) { @outcomes[@answered_count] = outcome }
+    @answered_count += 1
+  }
+
+  claims_answered.wake_all()
+}
+
+fn Claims.has_any_before(self, time: MonotonicTime) -> Bool {
+  @waiting.first() is some(entry) and entry.arrived_at < time
+}
+
+fn Claims.outcome(self, number: Int) -> Outcome? { try @outcomes.get(number) }
+
+fn Claims.forget(edit self, number: Int) { @outcomes.swap_remove(number) }
+
+// Returns none while the claim is waiting.
+pub fn Ticket.outcome(self) -> Outcome? { Inbox.outcome(@number) }
+
+// Waits until every claim that arrived before this time has been answered. Returns false if it's
+// canceled first.
+pub fn wait_for_claims_before(time: MonotonicTime) -> Bool {
+  claims_answered.wait_until(forever, () => not Inbox.has_any_before(time))
+}
+
+// The clerk. It enters claims until it's canceled.
+pub fn enter_claims() {
+  while claim_added.wait_until(forever, () => not Inbox.oldest(1).is_empty()) {
+    entries = Inbox.oldest(max_batch_size)
+    outcomes = database.change(rules.no_caller(), (state, _) => state.place_bids(entries)) catch e {
+      Log.line("can't enter claims: {e}")
+      List.filled(entries.size, Outcome.store_failed)
+    }
+
+    Inbox.answer_oldest(outcomes)
+    if not tasks.yield_now() { return }
+  }
+}
