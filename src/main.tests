@@ -546,6 +546,82 @@ test "claims that are sent together all count, even if the first waits for a slo
   })
 }
 
+test "a line that ends the connection waits for the replies to the claims before it" {
+  (line, goodbye) = each(("HELLO", "ERR unknown"), ("x".repeat(5_000)[..], "BYE too_long"))
+  with_server(() => {
+    start_winter_sale()
+    set_disk_fault(:slow(1s))
+    wait(1100ms)
+    expect send("ann", "CLAIM 1 coat 5000\n{line}\nCLAIM 1 hat 1000") == "OK\n{goodbye}"
+    wait(5s)
+    expect send("bo", "SALES 0") == "OK 1\nSALE 1 ann 1 coat 5000 coat"
+  })
+}
+
+test "a claim counts if its buyer hangs up while it waits for the disk" {
+  with_server(() => {
+    start_winter_sale()
+    set_disk_fault(:slow(1s))
+    wait(1100ms)
+    _ = write_bytes("ann", "CLAIM 1 coat 5000\nCLAIM 1 hat 1000\n", 1ms)
+    close("ann")
+    wait(5s)
+    expect send("bo", "SALES 0") == "OK 2\nSALE 1 ann 1 coat 5000 coat\nSALE 2 ann 1 hat 1000 hat"
+  })
+}
+
+test "512 claims can wait on each connection, and any more are read once those are answered" {
+  with_server(() => {
+    start_winter_sale()
+    set_disk_fault(:slow(1s))
+    wait(1100ms)
+    replies = tasks.map(
+      ["ann", "bo", "cy"],
+      name => send(name, "CLAIM 1 hat 1000\n".repeat(513) + "SALES 0"),
+    )
+    expect replies.all(text => text == "OK\n".repeat(512) + "ERR expired\nOK 0")
+  })
+}
+
+test "a buyer isn't taken for idle while their claim waits for a stalled disk" {
+  with_server(() => {
+    start_winter_sale()
+    set_disk_fault(:slow(100s))
+    wait(1100ms)
+    _ = write_bytes("ann", "CLAIM 1 coat 5000\n", 1ms)
+    set_disk_fault(:ok)
+    wait(110s)
+    expect send("ann", "SALES 0") == "OK\nOK 1\nSALE 1 ann 1 coat 5000 coat"
+  })
+}
+
+test "a claim that the store can't take is told so, and the round goes on" {
+  with_server(() => {
+    start_winter_sale()
+    expect send("bo", "CLAIM 1 hat 1000") == "OK"
+    set_disk_fault(:error)
+    wait(1s)
+    reply = write_bytes("ann", "CLAIM 1 coat 5000\n", 5s)
+    expect reply.bytes() == "ERR down\n" and reply.is_closed()
+    set_disk_fault(:ok)
+    wait(5s)
+    expect send("bo", "SALES 0") == "OK 1\nSALE 1 bo 1 hat 1000 hat"
+  })
+}
+
+test "a shutdown doesn't hang on claims that wait for the disk" {
+  with_server(() => {
+    start_winter_sale()
+    set_disk_fault(:slow(1s))
+    wait(1100ms)
+    _ = write_bytes("ann", "CLAIM 1 coat 5000\nCLAIM 1 hat 1000\n", 1ms)
+    since = checkpoint()
+    send_sigterm()
+    expect since.exit_codes() == [0] and checkpoint().at - since.at < 4000
+    expect receive("ann") == "OK\nOK\nBYE stopping\n"
+  })
+}
+
 // What a buyer may send. Each claim quotes tick 1, for a garment that no other claim is for.
 type Ask = good_claim | wrong_price | malformed | watch | list_sales | sign_in_as_cy
 

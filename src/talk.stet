@@ -10,6 +10,7 @@ import ./inbox { Inbox }
 import ./messages
 import ./protocol
 import ./refusal { Refusal }
+import ./replies { Message, Replies, Reply }
 import ./state { database }
 import ./watcher { Watcher }
 
@@ -27,23 +28,36 @@ pub const options: listener.Options = listener.Options {
 type Session { role: Role = :visitor, watcher: Watcher? = none }
 
 pub fn handle_connection(edit connection: listener.Connection, tokens: Tokens) {
-  var session = Session {}
-  loop {
-    line = session.next_line(edit connection) else continue
-    reply = session.respond(protocol.parse(line), connection.socket, tokens) catch e {
-      match e {
-        Refusal(reason) => {
-          if reason.ends_connection() { return connection.send("ERR {reason.name}\n") }
-          "ERR {reason.name}\n"
-        }
-        error.Error(failure) => {
-          Log.line("can't save a change: {failure}")
-          return connection.send("ERR down\n")
-        }
-      }
+  var session = Session {}, owed = Replies()
+  while not owed.is_ending {
+    next = if owed.is_empty() {
+      session.next_line(edit connection)
+    } else {
+      read_ahead(edit connection, edit owed)
     }
 
-    connection.send(reply)
+    if next is some(line) { owed.push(session.reply_to(line, connection.socket, tokens)) }
+    owed.send_ready(edit connection)
+  }
+
+  owed.send_all(edit connection)
+}
+
+// A claim is judged by when it's read, so reading mustn't stop while an earlier one waits for the
+// store. The result is none if its reply can be sent before a line arrives.
+fn read_ahead(edit connection: listener.Connection, edit owed: Replies) -> List<u8>? {
+  if owed.is_full() {
+    owed.send_all(edit connection)
+    return none
+  }
+
+  connection.read_line_or(
+    max_line_size,
+    inbox.claims_answered,
+    () => owed.can_send(),
+  ) catch reason {
+    owed.send_all(edit connection)  // A client that has stopped sending may still be listening.
+    fail reason
   }
 }
 
@@ -73,12 +87,29 @@ fn Session.next_line(edit self, edit connection: listener.Connection) -> List<u8
   connection.read_line(max_line_size)
 }
 
-fn Session.respond(edit self, request: protocol.Request, socket: net.Conn, tokens: Tokens) -> Text {
+fn Session.reply_to(edit self, line: [u8], socket: net.Conn, tokens: Tokens) -> Reply {
+  @respond(protocol.parse(line), socket, tokens) catch e {
+    match e {
+      Refusal(reason) => :ready(replies.refusal(reason))
+      error.Error(failure) => {
+        Log.line("can't save a change: {failure}")
+        :ready(replies.down)
+      }
+    }
+  }
+}
+
+fn Session.respond(
+  edit self,
+  request: protocol.Request,
+  socket: net.Conn,
+  tokens: Tokens,
+) -> Reply {
   // Only the seller runs the sale, and it's their own command that's carried out.
   claim before manage(command) { old @role is :seller and request == :manage(command) }
   claim before messages.sales_page(_, _) { old @role is not :visitor }
 
-  // A claim is entered as it was sent, in the name of whoever signed in, at the time it arrived.
+  // A claim is entered as it was sent, in the name of whoever signed in, at the time it was read.
   claim before Entry.new(buyer, quote, now) {
     old @role == :buyer(buyer) and request == :buy(quote) and Clock.monotonic returned now
   }
@@ -100,17 +131,11 @@ fn Session.respond(edit self, request: protocol.Request, socket: net.Conn, token
     :sign_in_buyer(token) => @role = tokens.sign_in_buyer(socket, token)
     :list_sales(after) => {
       if @role is :visitor { fail Refusal.denied }
-      return messages.sales_page(database.state().sales, after)
+      return :ready(Message { text: messages.sales_page(database.state().sales, after) })
     }
     :buy(quote) => {
       :buyer(name) = @role else fail Refusal.denied
-      ticket = Inbox.add(Entry(name, quote, Clock.monotonic()))
-      _ = inbox.claims_answered.wait_until(forever, () => ticket.outcome() is not none)
-      match ticket.outcome() else :store_failed {
-        :taken => {}
-        :refused(reason) => fail reason
-        :store_failed => fail error.new(503, "down", "the claim may not have been entered")
-      }
+      return :awaited(Inbox.add(Entry(name, quote, Clock.monotonic())))
     }
     :manage(command) => {
       if @role is not :seller { fail Refusal.denied }
@@ -118,7 +143,7 @@ fn Session.respond(edit self, request: protocol.Request, socket: net.Conn, token
     }
   }
 
-  "OK\n"
+  :ready(replies.ok)
 }
 
 fn manage(command: SellerCommand) {

@@ -1,0 +1,79 @@
+// The replies that one connection is owed, in the order of its requests. A claim's reply has to
+// wait for the store, and so do those behind it.
+import server/listener
+import ./inbox { Ticket, claims_answered }
+import ./refusal { Refusal }
+
+// What one connection's replies may hold in memory. That's 512 claims, or six for every offer.
+const max_size = 64 << 10
+const size_per_reply = 128
+
+// If `is_last` is set, no more requests are read.
+pub data Message { text: Text, is_last: Bool = false }
+
+pub const ok: Message = Message { text: "OK\n" }
+pub const down: Message = Message { text: "ERR down\n", is_last: true }
+
+pub fn refusal(reason: Refusal) -> Message {
+  Message { text: "ERR {reason.name}\n", is_last: reason.ends_connection() }
+}
+
+pub type Reply = ready(Message) | awaited(Ticket)
+
+// Returns none for a claim that's still waiting.
+fn Reply.message(self) -> Message? {
+  match self {
+    :ready(message) => message
+    :awaited(ticket) => match try ticket.outcome() {
+      :taken => ok
+      :refused(reason) => refusal(reason)
+      :store_failed => down
+    }
+  }
+}
+
+fn Reply.size(self) -> Int {
+  size_per_reply + if self is :ready(message) { message.text.size } else { 0 }
+}
+
+pub type Replies {
+  queue: Deque<Reply> = Deque(),
+  size: Int = 0,
+  pub readonly is_ending: Bool = false,
+}
+
+pub fn Replies.new() -> Replies { Replies {} }
+
+pub fn Replies.is_empty(self) -> Bool { @queue.is_empty() }
+
+pub fn Replies.is_full(self) -> Bool { @size >= max_size }
+
+pub fn Replies.can_send(self) -> Bool { @queue.first()?.message() is not none }
+
+pub fn Replies.push(edit self, take reply: Reply) {
+  if reply is :ready(message) and message.is_last { @is_ending = true }
+  @size += reply.size()
+  @queue.push_back(reply)
+}
+
+// Sends the replies up to the first that has to wait.
+pub fn Replies.send_ready(edit self, edit connection: listener.Connection) {
+  while @queue.first() is some(reply) and reply.message() is some(message) {
+    @size -= reply.size()
+    _ = @queue.pop_front()
+    if message.is_last { @is_ending = true }
+    connection.send(message.text)
+    if @is_empty() { connection.mark_idle() }
+  }
+}
+
+pub fn Replies.send_all(edit self, edit connection: listener.Connection) {
+  while not @is_empty() {
+    connection.flush()
+    if not claims_answered.wait_until(forever, () => @can_send()) {
+      fail listener.EndReason.aborted
+    }
+
+    @send_ready(edit connection)
+  }
+}
