@@ -3,6 +3,7 @@ import server/saved_state
 import server/store
 import ./auction { Auction, DrawKey, Timing }
 import ./entry { Entry, Outcome }
+import ./garment_set { GarmentSet }
 import ./messages
 import ./rack { Rack }
 import ./sales { Sale, Sales, are_numbered }
@@ -100,14 +101,38 @@ pub fn State.place_bids(edit self, entries: [Entry]) -> List<Outcome> {
     }
   }
 
+  // Each one is taken exactly when it quotes what's on offer, and is then kept unless it's matched.
   claim result.size == entries.size
+    and every at, entry in entries { is_judged(entry, result[at], @auction()) }
+
   claim identical(self, State { ..old self, auctions: @auctions })
   claim if (old self).is_valid() { @is_valid() }
 
   var auction = @auction(), outcomes = List<Outcome>()
-  for entry in entries { outcomes.push(place_bid(edit auction, entry)) }
+  for count, entry in entries {
+    invariant outcomes.size == count
+      and every at in 0..count { is_judged(entries[at], outcomes[at], auction) }
+
+    outcomes.push(place_bid(edit auction, entry))
+  }
+
   @auctions.put(only_row, auction)
   outcomes
+}
+
+// Whether the claim was refused and isn't on offer, or was taken and the round has a bid for its
+// garments that's at least as high.
+spec fn is_judged(entry: Entry, outcome: Outcome, auction: Auction) -> Bool {
+  match outcome {
+    :taken => any bid in auction.bids {
+      auction.is_on_offer(entry.quote, bid.garments, entry.arrived_at)
+        and bid.price >= entry.quote.price
+    }
+    :refused(_) => every garments: GarmentSet {
+      not auction.is_on_offer(entry.quote, garments, entry.arrived_at)
+    }
+    :store_failed => false
+  }
 }
 
 fn place_bid(edit auction: Auction, entry: Entry) -> Outcome {
