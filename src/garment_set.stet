@@ -14,9 +14,7 @@ pub fn only(position: Position) -> GarmentSet {
 pub fn has(set: GarmentSet, position: Position) -> Bool { (set >> position) & 1 == 1 }
 
 pub fn overlap(a: GarmentSet, b: GarmentSet) -> Bool {
-  claim every position: Position {
-    if has(a, position) and has(b, position) { result }
-  }
+  claim result == any position in 0..max_garments { has(a, position) and has(b, position) }
 
   a & b != 0
 }
