@@ -35,6 +35,11 @@ pub type Auction {
   claim every bid in @bids { not overlap(bid.garments, @rack.sold) }
   claim if @ticks.is_empty() { @bids.is_empty() }
 
+  // No two bids are for the same garments, so a tie is never left to the order of arrival.
+  claim every j in 0..@bids.size {
+    every i in 0..j { @bids[i].garments != @bids[j].garments }
+  }
+
   // Nothing is offered or bid for below its floor.
   claim every bid in @bids { @rack.accepts(bid.garments, bid.price) }
   claim every tick in @ticks {
