@@ -4,6 +4,8 @@
 SPEC.md is a short brief, so these were decided here. The owner may want them otherwise.
 - **Who may buy?** A claim is a promise to pay, so a buyer needs a token from the seller. Anyone may watch. The server records who owes what, and takes no payment.
 - **May a rival see that a round is ending?** They can today. A tick that fails to come tells them that someone has claimed, while the last one can still be quoted for `--lag`. By default, after a claim on tick 1, tick 3 doesn't come at 2 s, and a rival can claim on tick 2 until 2.5 s. They can win that way with a bundle, and a fast connection has more time to try it. It was left so, since closing claims sooner would refuse slow buyers. Rounds that end on a fixed schedule would hide it, but prices would then hold even when nobody had claimed.
+- **May the server's speed give away claims?** It does, slightly. A reply to a claim takes about 10 microseconds longer when 64 offers have been claimed, which a rival close to the server can measure over thousands of tries. A round with many claimed bundles takes up to a second longer to settle. Neither shows who claimed or what. Hiding it would mean holding every reply and result back to a fixed time.
+- **May watchers fill the server?** They can today. Anyone may watch for as long as they like, and once every connection is taken, the seller and the buyers get `BYE full`. That includes a seller who was disconnected for being silent, and who then can't pause the sale. One Internet address may take half of the connections, and behind a proxy one stranger may take them all, so set a limit in the proxy. The alternatives are to need a token to watch, or to keep some connections for those who sign in.
 - **May a price give away a floor?** It does today, since a price stops at its floor. A bundle whose discount would take it lower shows the sum of its floors at once, even before the sale starts, so a seller who wants them hidden should keep discounts small.
 - **How long is the "brief moment"?** Once a tick that someone quoted has expired, prices hold, and claims are collected until the newest tick expires too. By default that's 1 to 2.5 seconds after the first claim. Timing it from the first claim's arrival would be quicker, but would favor a fast connection.
 - **Who wins a tie?** Buyers who quote the same price for the same garments draw lots, since taking the first to arrive would reward a fast connection.
@@ -14,11 +16,11 @@ SPEC.md is a short brief, so these were decided here. The owner may want them ot
 1. No garment is sold twice, alone or in a bundle, even across a crash.
 2. A winner pays exactly the price that they quoted.
 3. No price falls below the seller's floor. A bundle's floor is the sum of its garments' floors.
-4. A claim that quotes an expired or unissued tick never wins.
+4. A claim that quotes an expired or unissued tick never wins, and one that arrives in time isn't made late by a slow disk.
 5. The winners are the compatible claims that bring in the most, and arriving first gives no advantage.
 6. Everyone sees the same winners and the same remaining rack, and a sale that was announced is never lost.
 7. Only the seller runs the sale, and nobody claims in another buyer's name.
-8. A claim is sealed. Until its round is settled, all that anyone else can learn is whether a tick that has expired was quoted, because the next tick comes only if none was. That tells them the oldest tick that was quoted, but not by whom, for what, at what price or how often. Afterwards they're told the winners, and never the claims that lost.
+8. A claim is sealed. Until its round is settled, all that anyone else is shown is whether a tick that has expired was quoted, because the next tick comes only if none was. That tells them the oldest tick that was quoted, but not by whom, for what, at what price or how often. Afterwards they're told the winners, and never the claims that lost.
 9. A floor shows only in a price that it holds up. A garment's shows when its price falls by less than its drop, and a bundle's when it costs more than its discount would make it.
 10. When buyers quote the same price for the same garments, nobody can work out who will win, and each such tie is drawn afresh.
 
@@ -32,6 +34,7 @@ SPEC.md is a short brief, so these were decided here. The owner may want them ot
 - Garments and bundles share one set of names, and a name can't be used again until the rack is cleared.
 - Tick numbers and sale numbers are never used again, even on a new rack or after a restart.
 - After a pause, the ticks that are already out can be quoted until they expire, and their claims are settled.
+- A claim's reply waits for any save that's under way. Up to 512 claims can wait on one connection, or fewer with other requests among them. Any more are judged as if they arrived once those were answered.
 - A watcher who reads slowly may skip boards, but never a sale.
 - While the disk is full, prices hold and nothing is announced. The round is settled once there's room.
 - A client that isn't watching is disconnected after five silent minutes.
