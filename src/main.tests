@@ -558,6 +558,19 @@ test "a line that ends the connection waits for the replies to the claims before
   })
 }
 
+test "a round isn't settled while a claim that arrived in time waits behind another" {
+  with_server(() => {
+    start_winter_sale()
+    expect send("seller", "PAUSE") == "OK"  // So the round ends when tick 1 expires.
+    set_disk_fault(:slow(2s))
+    _ = write_bytes("seller", "GARMENT boots 900 900 0\n", 100ms)
+    _ = write_bytes("ann", "CLAIM 1 coat 5000\n", 100ms)
+    expect send("bo", "CLAIM 1 winter 7200") == "OK"
+    wait(5s)
+    expect send("bo", "SALES 0") == "OK 1\nSALE 1 bo 1 winter 7200 coat hat scarf"
+  })
+}
+
 test "a claim counts if its buyer hangs up while it waits for the disk" {
   with_server(() => {
     start_winter_sale()
