@@ -125,6 +125,7 @@ pub fn Rack.offers(self) -> List<Offer> {
 
   var offers = List<Offer>()
   for position, garment in @garments {
+    // Each unsold garment so far has its offer.
     invariant @has_priced(offers, @garment_listings(position))
 
     garments = garment_set.only(position)

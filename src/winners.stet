@@ -52,7 +52,7 @@ pub fn pick(bids: [Bid]) -> List<Bid> {
   for at, bid in sorted {
     // The winners so far are a valid choice, and can still be made up to the best one.
     invariant is_choice_from(winners, bids)
-    invariant are_within(winners, taken)
+    invariant are_within(winners, taken)  // So a bid that misses `taken` can join them.
     invariant takings(winners) + most(sorted, at, taken) == most(sorted, 0, 0)
 
     if overlap(bid.garments, taken) { continue }
