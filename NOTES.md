@@ -1,16 +1,7 @@
 # Notes
 
 ## Open questions
-SPEC.md is a short brief, so these were decided here. The owner may want them otherwise.
-- **Who may buy?** A claim is a promise to pay, so a buyer needs a token from the seller. Anyone may watch. The server records who owes what, and takes no payment.
-- **May a rival see that a round is ending?** They can today. A tick that fails to come tells them that someone has claimed, while the last one can still be quoted for `--lag`. By default, after a claim on tick 1, tick 3 doesn't come at 2 s, and a rival can claim on tick 2 until 2.5 s. They can win that way with a bundle, and a fast connection has more time to try it. It was left so, since closing claims sooner would refuse slow buyers. Rounds that end on a fixed schedule would hide it, but prices would then hold even when nobody had claimed.
-- **May the server's speed give away claims?** It does, slightly. A reply to a claim takes about 10 microseconds longer when 64 offers have been claimed, which a rival close to the server can measure over thousands of tries. A round with many claimed bundles takes up to a second longer to settle. Neither shows who claimed or what. Hiding it would mean holding every reply and result back to a fixed time.
 - **May watchers fill the server?** They can today. Anyone may watch for as long as they like, and once every connection is taken, the seller and the buyers get `BYE full`. That includes a seller who was disconnected for being silent, and who then can't pause the sale. One Internet address may take half of the connections, and behind a proxy one stranger may take them all, so set a limit in the proxy. The alternatives are to need a token to watch, or to keep some connections for those who sign in.
-- **May a price give away a floor?** It does today, since a price stops at its floor. A bundle whose discount would take it lower shows the sum of its floors at once, even before the sale starts, so a seller who wants them hidden should keep discounts small.
-- **How long is the "brief moment"?** Once a tick that someone quoted has expired, prices hold, and claims are collected until the newest tick expires too. By default that's 1 to 2.5 seconds after the first claim. Timing it from the first claim's arrival would be quicker, but would favor a fast connection.
-- **Who wins a tie?** Buyers who quote the same price for the same garments draw lots, since taking the first to arrive would reward a fast connection.
-- **When is a bundle withdrawn, and when is it repriced?** The seller chooses for each bundle.
-- **What does a restart do?** Sales and the rack are kept. Claims that weren't settled are void, and the sale stays paused until the seller starts it, so that prices don't fall with nobody there.
 
 ## Rules that must always hold
 1. No garment is sold twice, alone or in a bundle, even across a crash.
@@ -25,9 +16,16 @@ SPEC.md is a short brief, so these were decided here. The owner may want them ot
 10. When buyers quote the same price for the same garments, nobody can work out who will win, and each such tie is drawn afresh.
 
 ## Other rules
+- A claim is a promise to pay, so a buyer needs a token from the seller. The server records who owes what, and takes no payment.
+- Once a tick that someone quoted has expired, prices hold, and claims are collected until the newest tick expires too. By default that's 1 to 2.5 seconds after the first claim.
+- A tick that's held back tells rivals that someone has claimed, while the last one can still be quoted for `--lag`. They can win that way with a bundle, and a fast connection has more time to try it.
+- The time of a reply gives a little away, though not who claimed or what. A claim's takes about 10 microseconds longer when 64 offers have been claimed, and a round with many claimed bundles takes up to a second longer to settle.
+- Buyers who quote the same price for the same garments draw lots.
 - A claim can't be taken back. If a buyer claims the same garments at two prices, the higher one stands.
 - A buyer may claim any number of offers, even overlapping ones, and may win any that are compatible.
 - If different choices of winners would bring in the same, the one with the largest bundle wins. After that it goes by position on the rack.
+- The seller chooses whether each bundle is repriced or withdrawn, with `BUNDLE` or `SET`.
+- A bundle whose discount would take it below its floor shows that floor at once, even before the sale starts. A seller who wants floors hidden should keep discounts small.
 - A bundle's discount is rounded down to a whole cent.
 - An offer that reaches its floor stays on sale there.
 - A garment or a bundle can be added during a sale, and appears in the next tick. Nothing can be edited or removed, except by clearing the rack.
@@ -38,4 +36,5 @@ SPEC.md is a short brief, so these were decided here. The owner may want them ot
 - A watcher who reads slowly may skip boards, but never a sale.
 - While the disk is full, prices hold and nothing is announced. The round is settled once there's room.
 - A client that isn't watching is disconnected after five silent minutes.
+- A restart keeps the sales and the rack, and voids the claims that weren't settled. The sale stays paused until the seller starts it.
 - Adding or removing a buyer takes a restart.

@@ -421,7 +421,7 @@ test "a rival can't tell that there was a claim until a tick is held back" {
   })
 }
 
-// NOTES.md asks the owner whether this is acceptable.
+// The owner accepts this.
 test "a rival who sees that a tick is held back can still claim on the last one" {
   with_server(() => {
     start_winter_sale()
@@ -455,7 +455,7 @@ test "a buyer can't tell where the floors are until a price reaches one" {
   })
 }
 
-// NOTES.md asks the owner whether this is acceptable.
+// The owner accepts this.
 test "a deep discount shows a bundle's floor before the sale starts" {
   with_server(() => {
     stock(["GARMENT coat 5000 3000 500", "GARMENT hat 1000 500 100", "SET pair 50 coat hat"])
