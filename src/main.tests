@@ -372,6 +372,33 @@ test "a line that's too long closes the connection" {
   })
 }
 
+// ## Tokens
+
+// The server must exit as for a bad setting. This returns what it printed.
+fn refusal_to_start(setting: Str) -> Text {
+  kill()
+  since = checkpoint()
+  start([setting])
+  expect since.exit_codes() == [2]
+  since.output() + since.log_lines().join("\n")
+}
+
+test "the server won't start with a token that can't be sent, and says whose it is" {
+  secret = each("a secret that is ok", "secret".repeat(700)[..])
+  (prefix, owner) = each(("BUYER_TOKENS=ann:", "ann's"), ("SELLER_TOKEN=", "seller's"))
+  with_server(() => {
+    message = refusal_to_start("{prefix}{secret}")
+    expect message.contains(owner) and not message.contains("secret")
+  })
+}
+
+test "a token needn't be ASCII" {
+  with_server(() => {
+    start(["BUYER_TOKENS=ann:un-secret-pour-andré"])
+    expect send("ann", "BUYER un-secret-pour-andré") == "OK"
+  })
+}
+
 // ## Secrets
 
 // Runs a sale on a new server, where Ann sends `anns_lines` during tick 1. Bo watches, and sends
