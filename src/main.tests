@@ -1,4 +1,5 @@
 // These tests run the real main on a simulated network, disk and clock.
+import json
 import tasks
 import server/scenarios {
   checkpoint, close, kill, power_loss, send_sigterm, set_disk_fault, start, wait, write_bytes,
@@ -397,6 +398,66 @@ test "a token needn't be ASCII" {
     start(["BUYER_TOKENS=ann:un-secret-pour-andré"])
     expect send("ann", "BUYER un-secret-pour-andré") == "OK"
   })
+}
+
+// Where a token is given. A buyer's is her second, and comes between other buyers' tokens.
+table TokenSource | command: Str | owner: Str {
+  seller          | "SELLER"     | "seller's"
+  pairs           | "BUYER"      | "ann's"
+  object          | "BUYER"      | "ann's"
+}
+
+fn TokenSource.setting(self, secret: Str) -> Text {
+  match self {
+    :seller => "SELLER_TOKEN={secret}"
+    :pairs => "BUYER_TOKENS=bo:b,ann:a,ann:{secret},cy:c"
+    :object => `BUYER_TOKENS= {"b":"bo","a":"ann",` + json.quote(secret) + `:"ann","c":"cy"}`
+  }
+}
+
+// A request is one line of words, of up to 4,096 bytes.
+fn check_token(source: TokenSource, secret: Str) {
+  request = "{source.command} {secret}"
+  setting = source.setting(secret)
+  with_server(() => {
+    if request.size <= 4_096 and not secret.bytes.any(byte => byte.is_space()) {
+      start([setting])
+      expect send("owner", request) == "OK"
+    } else {
+      message = refusal_to_start(setting)
+      expect message.contains(source.owner) and not message.contains("secret")
+    }
+  })
+}
+
+table TokenPart | text: Str {
+  nothing       | ""
+  letter        | "é"
+  punctuation   | ":\\'\{}="
+  no_break      | "\u{a0}"
+  next_line     | "\u{85}"
+  space         | " "
+  tab           | "\t"
+  line_feed     | "\n"
+  form_feed     | "\u{c}"
+  return_key    | "\r"
+}
+
+test "any token either signs in, or stops the server from starting" (
+  source: TokenSource,
+  parts: [TokenPart; 3],
+) {
+  check_token(source, parts.map(part => part.text).join("secret"))
+}
+
+test "a token may hold odd characters, but no ASCII white space" {
+  check_token(each(TokenSource.all), "secret{each(TokenPart.all).text}secret")
+}
+
+test "a token may be as long as a request has room for" {
+  head = each("secret", "secret-é")
+  size = each(4_089, 4_090, 4_091, 20_000)
+  check_token(each(TokenSource.all), head + "x".repeat(size - head.size))
 }
 
 // ## Secrets
