@@ -1,7 +1,10 @@
 // Who a client is, and what they may do.
+import json
 import net
+import settings
 import server/auth_throttle
 import server/config
+import ./protocol
 import ./refusal { Refusal }
 import ./terms { Name }
 
@@ -11,6 +14,7 @@ pub type Tokens { seller: config.Tokens, buyers: config.Tokens }
 
 // Reads the seller's token from SELLER_TOKEN, and `name:token` pairs from BUYER_TOKENS.
 pub fn read_tokens() -> Tokens {
+  check_tokens_can_be_sent()
   seller = config.token_from_env("SELLER_TOKEN", "seller")
   buyers = config.tokens_from_env("BUYER_TOKENS")
   if buyers.overlaps(seller) { fail config.exit_error(2, "a buyer has the seller's token") }
@@ -19,6 +23,45 @@ pub fn read_tokens() -> Tokens {
   }
 
   Tokens { seller, buyers }
+}
+
+// `config` allows tokens that the protocol can't carry, and keeps only their hashes, so this reads
+// the settings for itself. It goes first, since `config` doesn't say whose token it has refused.
+fn check_tokens_can_be_sent() {
+  if settings.secret("SELLER_TOKEN") is some(secret) {
+    check_token("SELLER", "seller", secret.expose().exact_bytes())
+  }
+
+  secret = settings.secret("BUYER_TOKENS") else return
+  for (name, token) in listed_tokens(secret.expose().exact_bytes()) {
+    // What isn't a name may be a misplaced token, so it mustn't be shown. It's refused later.
+    if Name.of(name) is not none { check_token("BUYER", name, token) }
+  }
+}
+
+fn check_token(command: Str, whose: Str, token: [u8]) {
+  if protocol.can_carry_token(command, token) { return }
+  max_size = protocol.max_line_size - "{command} ".size
+  fail config.exit_error(
+    2,
+    "can't sign in with {whose}'s token: it must be one word of UTF-8, of up to {max_size} bytes",
+  )
+}
+
+// Returns each name with its token, from either form that `config.tokens_from_env` reads.
+fn listed_tokens(setting: [u8]) -> List<(Text, List<u8>)> {
+  if setting.trim_start().starts_with("\{") {
+    names = json.decode<Map<Text, Text>>(setting) catch _ {
+      fail config.invalid("BUYER_TOKENS", "its JSON must map each token to one name")
+    }
+
+    return names.map((token, name) => (name, copy token.bytes))
+  }
+
+  setting.split(',').filter_map(pair => {
+    (name, token) = pair.cut(':')
+    (name.utf8_lossy(), copy try token)
+  })
 }
 
 pub fn Tokens.sign_in_seller(self, socket: net.Conn, token: Str) -> Role {

@@ -5,6 +5,8 @@ import ./rack { Bundle, BundleKind, Garment }
 import ./refusal { Refusal }
 import ./terms { Cents, Name, Percent, Price }
 
+pub const max_line_size = 4_096
+
 pub type Request =
   | watch
   | sign_in_seller(token: Text)
@@ -31,6 +33,15 @@ pub fn parse(line: [u8]) -> Request fails Refusal {
     "CLEAR" => without_arguments(:manage(:clear), arguments)
     else => fail Refusal.unknown
   }
+}
+
+// Whether the server would read this very token from a request to sign in with `command`.
+pub fn can_carry_token(command: Str, token: [u8]) -> Bool {
+  line = concat([command, " ", token])
+  request = parse(line) catch _ { return false }
+  line.size <= max_line_size
+    and request is :sign_in_seller(word) | :sign_in_buyer(word)
+    and word.bytes == token
 }
 
 fn without_arguments(take request: Request, arguments: [Str]) -> Request {

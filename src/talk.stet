@@ -8,13 +8,11 @@ import ./commands { SellerCommand }
 import ./entry { Entry }
 import ./inbox { Inbox }
 import ./messages
-import ./protocol
+import ./protocol { max_line_size }
 import ./refusal { Refusal }
 import ./replies { Message, Replies, Reply }
 import ./state { database }
 import ./watcher { Watcher }
-
-const max_line_size = 4_096
 
 pub const options: listener.Options = listener.Options {
   idle_timeout: 5m,
