@@ -1,0 +1,60 @@
+// Crowds the built server with more connections than it can hold, and checks that the seller and a
+// buyer still get in. It runs in an empty folder, with the program's path in PROGRAM and a free
+// port in PORT.
+import exec
+import net
+import settings
+import tasks
+
+const max_files = 256
+const crowd_size = 400
+const seller_token: Literal = "the-secret-token-of-seller"
+const anns_token: Literal = "the-secret-token-of-ann"
+const bos_token: Literal = "the-secret-token-of-bo"
+
+fn start_server(port: net.Port) -> exec.Child {
+  program = Env.get("PROGRAM") else panic("PROGRAM isn't set")
+  command = exec.any_program(program, ["--listen", "127.0.0.1:{port}"])
+  :started(server) = exec.start(command, exec.Start {
+    output: :pipe,
+    limits: [exec.ResourceLimit { resource: :files, soft: max_files, hard: max_files }],
+    settings: [
+      exec.EnvVar { name: "SELLER_TOKEN", value: "{seller_token}" },
+      exec.EnvVar { name: "BUYER_TOKENS", value: "ann:{anns_token},bo:{bos_token}" },
+    ],
+  }) else panic("the server didn't start")
+
+  if Exec.stream(server, :output)?.next() is none { panic("the server didn't start") }
+  server
+}
+
+fn connect(port: net.Port, text: Str) -> net.Conn {
+  client = net.connect("127.0.0.1", port)
+  _ = Net.write(client, text)  // The server may have turned it away already.
+  client
+}
+
+fn first_line(client: net.Conn) -> Text {
+  bytes = tasks.limit_waits(60s, () => client.next()) else return ""
+  bytes.cut('\n').0.utf8_lossy()
+}
+
+// Returns whether the seller and Bo get in, once each of the crowd has sent `text`.
+fn has_room_despite(port: net.Port, text: Str) -> Bool {
+  server = start_server(port)
+  var crowd = List<net.Conn>()
+  for _ in 0..crowd_size { crowd.push(connect(port, text)) }
+  seller = connect(port, "SELLER {seller_token}\n")
+  buyer = connect(port, "BUYER {bos_token}\n")
+  has_room = first_line(seller) == "OK" and first_line(buyer) == "OK"
+  _ = exec.stop(server, :kill, 10s)
+  has_room
+}
+
+fn main() -> u8 {
+  port = settings.port("PORT") else panic("PORT isn't set")
+  texts: List<Text> = ["WATCH\n", "START\n", "BUYER {anns_token}\nWATCH\n", ""]
+  lockouts = texts.filter(text => not has_room_despite(port, text))
+  for text in lockouts { Log.line("locked out by a crowd that sent {text}") }
+  if lockouts.is_empty() { 0 } else { 1 }
+}
