@@ -39,22 +39,52 @@ fn first_line(client: net.Conn) -> Text {
   bytes.cut('\n').0.utf8_lossy()
 }
 
-// Returns whether the seller and Bo get in, once each of the crowd has sent `text`.
-fn has_room_despite(port: net.Port, text: Str) -> Bool {
+fn can_sign_in(port: net.Port, delay: Duration) -> Bool {
+  _ = tasks.sleep(delay)
+  seller = connect(port, "SELLER {seller_token}\n")
+  buyer = connect(port, "BUYER {bos_token}\n")
+  first_line(seller) == "OK" and first_line(buyer) == "OK"
+}
+
+fn keep_sending(crowd: [net.Conn]) {
+  while tasks.sleep(30ms) is :woke {
+    for client in crowd { _ = Net.write(client, "x") }
+  }
+}
+
+// Returns whether the seller and Bo get in, once each of the crowd has sent `text`. The crowd never
+// hangs up, whatever it's told.
+fn has_room_despite(port: net.Port, text: Str, keeps_sending: Bool) -> Bool {
   server = start_server(port)
   var crowd = List<net.Conn>()
   for _ in 0..crowd_size { crowd.push(connect(port, text)) }
-  seller = connect(port, "SELLER {seller_token}\n")
-  buyer = connect(port, "BUYER {bos_token}\n")
-  has_room = first_line(seller) == "OK" and first_line(buyer) == "OK"
+  has_room = if keeps_sending {
+    tasks.cancel_when(() => can_sign_in(port, 100ms), () => keep_sending(crowd))
+  } else {
+    can_sign_in(port, 0s)
+  }
+
   _ = exec.stop(server, :kill, 10s)
   has_room
 }
 
+// Every kind of request that a stranger or Ann can start with, followed by every kind of ending.
+fn crowd_texts() -> List<Text> {
+  openings: List<Text> = ["", "WATCH\n", "START\n", "BUYER\n", "BUYER {anns_token}\nWATCH\n"]
+  endings: List<Text> = ["", "BUYER {anns_token}\n", "BUYER guess\n", "HELLO\n", "x".repeat(5_000)]
+  openings.flat_map(opening => endings.map(ending => opening + ending))
+}
+
 fn main() -> u8 {
   port = settings.port("PORT") else panic("PORT isn't set")
-  texts: List<Text> = ["WATCH\n", "START\n", "BUYER {anns_token}\nWATCH\n", ""]
-  lockouts = texts.filter(text => not has_room_despite(port, text))
-  for text in lockouts { Log.line("locked out by a crowd that sent {text}") }
-  if lockouts.is_empty() { 0 } else { 1 }
+  var lockouts = 0
+  for text in crowd_texts() {
+    for keeps_sending in [false, true] {
+      if has_room_despite(port, text, keeps_sending) { continue }
+      Log.line("locked out by a crowd that sent {text.first_bytes(70)}, and more: {keeps_sending}")
+      lockouts += 1
+    }
+  }
+
+  if lockouts == 0 { 0 } else { 1 }
 }
