@@ -1,7 +1,7 @@
 # Notes
 
 ## Open questions
-- **May watchers fill the server?** They can today. Anyone may watch for as long as they like, and once every connection is taken, the seller and the buyers get `BYE full`. That includes a seller who was disconnected for being silent, and who then can't pause the sale. One Internet address may take half of the connections, and behind a proxy one stranger may take them all, so set a limit in the proxy. The alternatives are to need a token to watch, or to keep some connections for those who sign in.
+None.
 
 ## Rules that must always hold
 1. No garment is sold twice, alone or in a bundle, even across a crash.
@@ -15,6 +15,8 @@
 9. A floor shows only in a price that it holds up. A garment's shows when its price falls by less than its drop, and a bundle's when it costs more than its discount would make it.
 10. When buyers quote the same price for the same garments, nobody can work out who will win, and each such tie is drawn afresh.
 11. If the server starts, every token that it was given can sign in. Otherwise it exits with code 2, and never shows the token.
+12. No crowd of strangers, and no one buyer, can keep the seller or another buyer out by holding connections open.
+13. A place is free again once its connection has ended, however it ended.
 
 ## Other rules
 - A claim is a promise to pay, so a buyer needs a token from the seller. The server records who owes what, and takes no payment.

@@ -1,5 +1,5 @@
 // SELLER_TOKEN=… BUYER_TOKENS=ann:…,bo:… sale --listen HOST:PORT [--data DIR]
-//   [--tick 1s] [--lag 500ms]
+//   [--tick 1s] [--lag 500ms] [--guests N]
 //
 // A server for live clothing sales with falling prices. README.md describes its protocol.
 import cli
@@ -15,6 +15,7 @@ import ./auctioneer
 import ./entry { Entry }
 import ./hidden_floors
 import ./inbox { Inbox }
+import ./places { Hall, Places }
 import ./sealed_claims
 import ./state { State, database }
 import ./talk
@@ -23,11 +24,16 @@ import ./watcher { Watcher }
 type TickLength = Duration where 50ms <= it <= 1m
 type Lag = Duration where 0s <= it <= 10s
 
+// This stays text, since a number that's too large for an Int is allowed too.
+type GuestCount = Text
+  where not it.is_empty() and it.bytes.all(c => c.is_digit()), "must be a whole number from 0 up"
+
 data Options is cli.Cli {
   listen: net.Address,    // where clients connect
   data: cli.File?,        // the folder that holds the rack and the sales (data by default)
   tick: TickLength = 1s,  // how long each price is shown
   lag: Lag = 500ms,       // how much longer it can be quoted, to allow for a buyer's round trip
+  guests: GuestCount?,    // how many may stay without signing in (at most a third of all)
 }
 
 // A round is only settled where its winners are recorded.
@@ -73,7 +79,11 @@ fn main() {
   options = cli.read<Options>("sale")
   tokens = access.read_tokens()
   data: Path = options.data?.path() else "data"
-  with saved_state.Store = database.open_in(data, saved_state.Options {}), Inbox = inbox.Claims() {
+  wanted_guests = options.guests?.parse_digits(10)  // One that overflows gets the ceiling too.
+  hall = Hall(talk.options.effective_max_connections(), wanted_guests)
+  with saved_state.Store = database.open_in(data, saved_state.Options {}),
+      Inbox = inbox.Claims(),
+      Places = take hall {
     timing = Timing { tick: options.tick, lag: options.lag }
     database.change(rules.no_caller(), (state, _) => state.set_up(timing, Random.bytes(32)))
     database.upkeep().run(() => run_listener(options.listen, tokens))

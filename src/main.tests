@@ -460,6 +460,123 @@ test "a token may be as long as a request has room for" {
   check_token(each(TokenSource.all), head + "x".repeat(size - head.size))
 }
 
+// ## Places
+
+const watching = "OK\nPAUSED 0"
+
+// The connection must get just these replies, and be closed.
+fn expect_last(connection: Str, lines: Str, replies: Str) {
+  reply = write_bytes(connection, "{lines}\n", 5s)
+  expect reply.bytes().utf8_lossy() == "{replies}\n" and reply.is_closed()
+}
+
+fn as_buyer(name: Str) -> Text { "BUYER {token(name)}" }
+
+fn fill_anns_places() {
+  for i in 0..16 { expect send("ann{i}", as_buyer("ann")) == "OK" }
+}
+
+test "once the guests' places are taken, only those who sign in get in" {
+  with_server(() => {
+    restart_with(["--guests", "2"])
+    for guest in ["a", "b"] { expect send(guest, "WATCH") == watching }
+    for line in ["WATCH", "START", "SALES 0", "BUYER", "WATCH\n{as_buyer("ann")}"] {
+      expect_last(line, line, "BYE full")
+    }
+
+    expect_last("guesser", "BUYER guess", "ERR token")
+    expect_last("lost", "HELLO", "ERR unknown")
+    expect_last("wordy", "x".repeat(5_000), "BYE too_long")
+
+    sign_in("ann")
+    expect send("ann", "WATCH") == watching
+    stock(["GARMENT coat 5000 3000 500", "START"])
+    for screen in ["a", "b", "ann"] { expect receive(screen).contains("TICK 1 1\n") }
+  })
+}
+
+test "a guest's place is free once it signs in or hangs up" {
+  with_server(() => {
+    restart_with(["--guests", "1"])
+    expect send("bo", "WATCH") == watching
+    sign_in("bo")
+    expect send("a", "WATCH") == watching
+    expect_last("b", "WATCH", "BYE full")
+    close("a")
+    expect send("c", "WATCH") == watching
+    stock(["GARMENT coat 5000 3000 500"])
+    expect receive("bo") == "PAUSED 1\nOFFER coat 5000 coat\n"
+  })
+}
+
+test "a guest's place is free once the server has ended its connection" {
+  with_server(() => {
+    restart_with(["--guests", "1"])
+    expect_last("lost", "WATCH\nHELLO", "{watching}\nERR unknown")
+    expect_last("wordy", "WATCH\n{"x".repeat(5_000)}", "{watching}\nBYE too_long")
+    expect send("silent", "START") == "ERR denied"
+    wait(301s)
+    expect receive("silent") == "BYE idle\n"
+    expect send("a", "WATCH") == watching
+    expect_last("b", "WATCH", "BYE full")
+  })
+}
+
+test "with --guests 0, watching takes a token" {
+  with_server(() => {
+    restart_with(["--guests", "0"])
+    expect_last("stranger", "WATCH", "BYE full")
+    expect send("ann", "{as_buyer("ann")}\nWATCH") == "OK\n{watching}"
+  })
+}
+
+test "--guests takes any whole number from 0 up, and nothing else" {
+  with_server(() => {
+    restart_with(["--guests", each("100000", "9223372036854775807", "99999999999999999999999")])
+    expect send("guest", "WATCH") == watching
+    kill()
+    since = checkpoint()
+    restart_with(["--guests", each("-1", "many", "1.5", "")])
+    expect since.exit_codes() == [2]
+  })
+}
+
+test "a buyer may be signed in on 16 connections, and the seller on more" {
+  with_server(() => {
+    fill_anns_places()
+    expect_last("ann16", as_buyer("ann"), "BYE full")
+    expect send("ann0", as_buyer("ann")) == "OK"
+    expect send("ann1", as_buyer("bo")) == "OK"
+    expect send("ann17", as_buyer("ann")) == "OK"
+    expect_last("ann18", as_buyer("ann"), "BYE full")
+    for i in 0..20 { expect send("seller{i}", "SELLER {token("seller")}") == "OK" }
+  })
+}
+
+test "a connection that's turned away is first answered, and its claim stands" {
+  with_server(() => {
+    fill_anns_places()
+    sign_in("bo")
+    stock(["GARMENT coat 5000 3000 500", "GARMENT hat 1000 500 100", "START"])
+    set_disk_fault(each(:ok, :slow(1s)), optional: true)
+    wait(1100ms)  // On a slow disk, tick 2 is being saved.
+    expect_last("bo", "CLAIM 1 coat 5000\n{as_buyer("ann")}\nCLAIM 1 hat 1000", "OK\nBYE full")
+    wait(5s)
+    expect send("seller", "SALES 0") == "OK 1\nSALE 1 bo 1 coat 5000 coat"
+  })
+}
+
+test "of those who ask at once for the last place, exactly one gets it" {
+  (line, welcome) = each(("WATCH", watching), (as_buyer("ann")[..], "OK"))
+  with_server(() => {
+    restart_with(["--guests", "1"])
+    fill_anns_places()
+    close("ann0")
+    replies = simulate(only: [], () => tasks.map(["a", "b", "c"], name => send(name, line)))
+    expect replies.sorted() == ["BYE full", "BYE full", welcome]
+  })
+}
+
 // ## Secrets
 
 // Runs a sale on a new server, where Ann sends `anns_lines` during tick 1. Bo watches, and sends

@@ -13,6 +13,7 @@ pub data Message { text: Text, is_last: Bool = false }
 
 pub const ok: Message = Message { text: "OK\n" }
 pub const down: Message = Message { text: "ERR down\n", is_last: true }
+pub const full: Message = Message { text: "BYE full\n", is_last: true }
 
 pub fn refusal(reason: Refusal) -> Message {
   Message { text: "ERR {reason.name}\n", is_last: reason.ends_connection() }

@@ -8,6 +8,7 @@ import ./commands { SellerCommand }
 import ./entry { Entry }
 import ./inbox { Inbox }
 import ./messages
+import ./places { Place, Places }
 import ./protocol { max_line_size }
 import ./refusal { Refusal }
 import ./replies { Message, Replies, Reply }
@@ -23,7 +24,23 @@ pub const options: listener.Options = listener.Options {
   memory_per_connection: 128 << 10,  // The largest board is about 50 KB.
 }
 
-type Session { role: Role = :visitor, watcher: Watcher? = none }
+// A connection has a place from its first request until it ends.
+type Session { place: Place? = none, watcher: Watcher? = none }
+
+// The request would go over the limit on guests, or on one buyer's connections.
+type NoRoom {}
+
+fn Session.role(self) -> Role { @place?.role else :visitor }
+
+// The old place is only given up once there's a new one.
+fn Session.take_place(edit self, role: Role) {
+  if @place?.role == role { return }
+  @place = Places.enter(role) else fail NoRoom {}
+}
+
+fn Session.become_guest_if_new(edit self) {
+  if @place is none { @take_place(:visitor) }
+}
 
 pub fn handle_connection(edit connection: listener.Connection, tokens: Tokens) {
   var session = Session {}, owed = Replies()
@@ -86,8 +103,12 @@ fn Session.next_line(edit self, edit connection: listener.Connection) -> List<u8
 }
 
 fn Session.reply_to(edit self, line: [u8], socket: net.Conn, tokens: Tokens) -> Reply {
-  @respond(protocol.parse(line), socket, tokens) catch e {
+  {
+    request = @admit(line)
+    @respond(request, socket, tokens)
+  } catch e {
     match e {
+      NoRoom(_) => :ready(replies.full)
       Refusal(reason) => :ready(replies.refusal(reason))
       error.Error(failure) => {
         Log.line("can't save a change: {failure}")
@@ -97,6 +118,17 @@ fn Session.reply_to(edit self, line: [u8], socket: net.Conn, tokens: Tokens) -> 
   }
 }
 
+// Parses a request. A connection's first makes it a guest, unless it signs it in or ends it.
+fn Session.admit(edit self, line: [u8]) -> protocol.Request {
+  request = protocol.parse(line) catch reason {
+    if not reason.ends_connection() { @become_guest_if_new() }
+    fail reason
+  }
+
+  if request is not :sign_in_seller(_) | :sign_in_buyer(_) { @become_guest_if_new() }
+  request
+}
+
 fn Session.respond(
   edit self,
   request: protocol.Request,
@@ -104,39 +136,39 @@ fn Session.respond(
   tokens: Tokens,
 ) -> Reply {
   // Only the seller runs the sale, and it's their own command that's carried out.
-  claim before manage(command) { old @role is :seller and request == :manage(command) }
-  claim before messages.sales_page(_, _) { old @role is not :visitor }
+  claim before manage(command) { (old self).role() is :seller and request == :manage(command) }
+  claim before messages.sales_page(_, _) { (old self).role() is not :visitor }
 
   // A claim is entered as it was sent, in the name of whoever signed in, at the time it was read.
   claim before Entry.new(buyer, quote, now) {
-    old @role == :buyer(buyer) and request == :buy(quote) and Clock.monotonic returned now
+    (old self).role() == :buyer(buyer) and request == :buy(quote) and Clock.monotonic returned now
   }
 
   // Only signing in changes who a client is.
-  claim @role == old @role or match request {
+  claim @role() == (old self).role() or match request {
     :sign_in_seller(token) => any Tokens.sign_in_seller(_, _, given) returned role {
-      given == token and @role == role
+      given == token and @role() == role
     }
     :sign_in_buyer(token) => any Tokens.sign_in_buyer(_, _, given) returned role {
-      given == token and @role == role
+      given == token and @role() == role
     }
     else => false
   }
 
   match request {
     :watch => if @watcher is none { @watcher = Watcher(database.state()) }
-    :sign_in_seller(token) => @role = tokens.sign_in_seller(socket, token)
-    :sign_in_buyer(token) => @role = tokens.sign_in_buyer(socket, token)
+    :sign_in_seller(token) => @take_place(tokens.sign_in_seller(socket, token))
+    :sign_in_buyer(token) => @take_place(tokens.sign_in_buyer(socket, token))
     :list_sales(after) => {
-      if @role is :visitor { fail Refusal.denied }
+      if @role() is :visitor { fail Refusal.denied }
       return :ready(Message { text: messages.sales_page(database.state().sales, after) })
     }
     :buy(quote) => {
-      :buyer(name) = @role else fail Refusal.denied
+      :buyer(name) = @role() else fail Refusal.denied
       return :awaited(Inbox.add(Entry(name, quote, Clock.monotonic())))
     }
     :manage(command) => {
-      if @role is not :seller { fail Refusal.denied }
+      if @role() is not :seller { fail Refusal.denied }
       manage(command)
     }
   }
