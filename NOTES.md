@@ -38,6 +38,9 @@ None.
 - A claim's reply waits for any save that's under way. Up to 512 claims can wait on one connection, or fewer with other requests among them. Any more are judged as if they arrived once those were answered.
 - A watcher who reads slowly may skip boards, but never a sale.
 - While the disk is full, prices hold and nothing is announced. The round is settled once there's room.
+- When many connections are ended within 8 seconds (more than a sixth of all that the server can hold), the rest are closed straight after their last reply. A client that's still sending may then be reset.
+- A connection that has sent no request yet has no place, and gets `BYE full` if a full server needs its room.
+- A connection keeps its place until its claims have been answered, even if its client hangs up first.
 - A client that isn't watching is disconnected after five silent minutes.
 - A restart keeps the sales and the rack, and voids the claims that weren't settled. The sale stays paused until the seller starts it.
 - Adding or removing a buyer takes a restart.

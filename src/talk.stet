@@ -2,6 +2,7 @@
 import error
 import net
 import server/listener
+import server/rate
 import server/rules
 import ./access { Role, Tokens }
 import ./commands { SellerCommand }
@@ -22,6 +23,9 @@ pub const options: listener.Options = listener.Options {
   shutdown_timeout: 4s,
   files_per_connection: 0,
   memory_per_connection: 128 << 10,  // The largest board is about 50 KB.
+
+  // A crowd that waited in line would hold every slot, and couldn't be evicted or turned away.
+  queues_new_callers: false,
 }
 
 // A connection has a place from its first request until it ends.
@@ -43,15 +47,27 @@ fn Session.become_guest_if_new(edit self) {
 }
 
 pub fn handle_connection(edit connection: listener.Connection, tokens: Tokens) {
-  var session = Session {}, owed = Replies()
+  // The last replies are flushed here, so that a client who is slow to read them is still counted.
+  var session = Session {}
+  session.converse(edit connection, tokens) catch :too_long {
+    connection.flush()
+    fail listener.EndReason.too_long
+  }
+
+  connection.flush()
+  limit_lingering(connection.socket)
+}
+
+fn Session.converse(edit self, edit connection: listener.Connection, tokens: Tokens) {
+  var owed = Replies()
   while not owed.is_ending {
     next = if owed.is_empty() {
-      session.next_line(edit connection)
+      @next_line(edit connection)
     } else {
       read_ahead(edit connection, edit owed)
     }
 
-    if next is some(line) { owed.push(session.reply_to(line, connection.socket, tokens)) }
+    if next is some(line) { owed.push(@reply_to(line, connection.socket, tokens)) }
     owed.send_ready(edit connection)
   }
 
@@ -190,6 +206,23 @@ pub fn send_goodbye(socket: net.Conn, reason: listener.EndReason) {
     :draining => _ = Net.write(socket, "BYE stopping\n")
     :idle => _ = Net.write(socket, "BYE idle\n")
     :too_long => _ = Net.write(socket, "BYE too_long\n")
-    :stopped(_) | :closed | :aborted => {}
+    :stopped(_) | :closed | :aborted => return
   }
+
+  if reason is not :draining { limit_lingering(socket) }
+}
+
+// The listener lingers over a connection that has been ended, so that a client who is still sending
+// isn't reset before it has read its last reply. That holds a slot but no place, so a crowd could
+// fill the server that way. Beyond a sixth of the slots, this closes the connection at once.
+fn limit_lingering(socket: net.Conn) {
+  lingering = rate.Rate {
+    name: "lingering",
+    n: options.effective_max_connections() / 6,
+    per: options.close_wait * 4,  // That's the longest that the listener lingers.
+  }
+
+  if rate.spend(lingering, "all", 1) { return }
+  Net.shutdown(socket)
+  Net.close(socket)
 }
