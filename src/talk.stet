@@ -26,6 +26,9 @@ pub const options: listener.Options = listener.Options {
 
   // A crowd that waited in line would hold every slot, and couldn't be evicted or turned away.
   queues_new_callers: false,
+
+  // A limit for each address would turn the seller away with the crowd, if they share a proxy.
+  behind_proxy: true,
 }
 
 // A connection has a place from its first request until it ends.

@@ -12,9 +12,9 @@ const seller_token: Literal = "the-secret-token-of-seller"
 const anns_token: Literal = "the-secret-token-of-ann"
 const bos_token: Literal = "the-secret-token-of-bo"
 
-fn start_server(port: net.Port) -> exec.Child {
+fn start_server(port: net.Port, flags: List<Text> = []) -> exec.Child {
   program = Env.get("PROGRAM") else panic("PROGRAM isn't set")
-  command = exec.any_program(program, ["--listen", "127.0.0.1:{port}"])
+  command = exec.any_program(program, ["--listen", "127.0.0.1:{port}"] + flags)
   :started(server) = exec.start(command, exec.Start {
     output: :pipe,
     limits: [exec.ResourceLimit { resource: :files, soft: max_files, hard: max_files }],
@@ -72,11 +72,40 @@ fn has_room_despite(port: net.Port, text: Str, keeps_sending: Bool) -> Bool {
 fn crowd_texts() -> List<Text> {
   openings: List<Text> = ["", "WATCH\n", "START\n", "BUYER\n", "BUYER {anns_token}\nWATCH\n"]
   endings: List<Text> = ["", "BUYER {anns_token}\n", "BUYER guess\n", "HELLO\n", "x".repeat(5_000)]
-  openings.flat_map(opening => endings.map(ending => opening + ending))
+  openings.flat_map(opening => endings.map(ending => opening + ending)) + ["GET / HTTP/1.1\r\n"]
+}
+
+// With 256 files the server holds 160 connections, and a third of that is 53.
+fn check_guest_ceiling(port: net.Port, flags: List<Text>) {
+  server = start_server(port, flags)
+  var crowd = List<net.Conn>()
+  for _ in 0..crowd_size { crowd.push(connect(port, "WATCH\n")) }
+  replies = crowd.map(client => first_line(client))
+  if replies.count(line => line == "OK") != 53 { panic("the wrong number of guests got in") }
+  if replies.any(line => line != "OK" and line != "BYE full") { panic("a guest wasn't told why") }
+  if not can_sign_in(port, 0s) { panic("the guests left no room") }
+  _ = exec.stop(server, :kill, 10s)
+}
+
+// A scene can't reset a connection, so this ending is tried here.
+fn check_reset_frees_place(port: net.Port) {
+  server = start_server(port, ["--guests", "1"])
+  guest = connect(port, "WATCH\n")
+  if first_line(guest) != "OK" { panic("the first guest didn't get in") }
+  net.reset(guest)
+  _ = tasks.sleep(500ms)
+  next = connect(port, "WATCH\n")
+  if first_line(next) != "OK" { panic("a reset didn't free its place") }
+  if first_line(connect(port, "WATCH\n")) != "BYE full" { panic("a reset freed two places") }
+  _ = exec.stop(server, :kill, 10s)
 }
 
 fn main() -> u8 {
   port = settings.port("PORT") else panic("PORT isn't set")
+  check_guest_ceiling(port, [])
+  check_guest_ceiling(port, ["--guests", "100000"])
+  check_reset_frees_place(port)
+
   var lockouts = 0
   for text in crowd_texts() {
     for keeps_sending in [false, true] {
