@@ -577,6 +577,47 @@ test "of those who ask at once for the last place, exactly one gets it" {
   })
 }
 
+type Move = watch | start | malformed | as_ann | as_bo | as_seller | wrong_token | unknown | hang_up
+type Caller = a | b | c | d
+
+// Ann has signed in on 14 other connections, so she has two places left, as do the guests.
+test "a request is turned away exactly if it would go over a limit" (moves: [(Caller, Move); 20]) {
+  set_time_limit(120s)
+  with_server(() => {
+    restart_with(["--guests", "2"])
+    for i in 0..14 { expect send("ann{i}", as_buyer("ann")) == "OK" }
+
+    var holders = Map<Caller, Text>()
+    for (caller, move) in moves {
+      current = holders.get(caller) else "guest"
+      (line, holder, reply): (Text, Text, Text) = match move {
+        :watch => ("WATCH", current, "OK")
+        :start => ("START", current, if current == "seller" { "ERR empty" } else { "ERR denied" })
+        :malformed => ("BUYER", current, "ERR bad")
+        :as_ann => (as_buyer("ann"), "ann", "OK")
+        :as_bo => (as_buyer("bo"), "bo", "OK")
+        :as_seller => ("SELLER {token("seller")}", "seller", "OK")
+        :wrong_token => ("BUYER guess", "nobody", "ERR token")
+        :unknown => ("HELLO", "nobody", "ERR unknown")
+        :hang_up => {
+          if holders.swap_remove(caller) is not none { close(caller.name) }
+          continue
+        }
+      }
+
+      holders.swap_remove(caller)
+      is_over = holder is "guest" | "ann" and holders.count((_, other) => other == holder) == 2
+      if is_over or holder == "nobody" {
+        expect_last(caller.name, line, if is_over { "BYE full" } else { reply })
+        close(caller.name)
+      } else {
+        expect send(caller.name, line).cut('\n').0 == reply
+        holders[caller] = holder
+      }
+    }
+  })
+}
+
 // ## Secrets
 
 // Runs a sale on a new server, where Ann sends `anns_lines` during tick 1. Bo watches, and sends

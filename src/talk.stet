@@ -9,7 +9,7 @@ import ./commands { SellerCommand }
 import ./entry { Entry }
 import ./inbox { Inbox }
 import ./messages
-import ./places { Place, Places }
+import ./places { Place }
 import ./protocol { max_line_size }
 import ./refusal { Refusal }
 import ./replies { Message, Replies, Reply }
@@ -42,7 +42,7 @@ fn Session.role(self) -> Role { @place?.role else :visitor }
 // The old place is only given up once there's a new one.
 fn Session.take_place(edit self, role: Role) {
   if @place?.role == role { return }
-  @place = Places.enter(role) else fail NoRoom {}
+  @place = Place.reserve(role) else fail NoRoom {}
 }
 
 fn Session.become_guest_if_new(edit self) {
@@ -122,6 +122,9 @@ fn Session.next_line(edit self, edit connection: listener.Connection) -> List<u8
 }
 
 fn Session.reply_to(edit self, line: [u8], socket: net.Conn, tokens: Tokens) -> Reply {
+  // A connection only stays open after a request if it has a place.
+  claim @place is not none or (result is :ready(message) and message.is_last)
+
   {
     request = @admit(line)
     @respond(request, socket, tokens)
