@@ -142,6 +142,8 @@ fn Session.reply_to(edit self, line: [u8], socket: net.Conn, tokens: Tokens) -> 
 
 // Parses a request. A connection's first makes it a guest, unless it signs it in or ends it.
 fn Session.admit(edit self, line: [u8]) -> protocol.Request {
+  claim @role() == (old self).role()
+
   request = protocol.parse(line) catch reason {
     if not reason.ends_connection() { @become_guest_if_new() }
     fail reason
