@@ -4,7 +4,7 @@
 None.
 
 ## Rules that must always hold
-1. No garment is sold twice, alone or in a bundle, even across a crash.
+1. No garment is in two sales that aren't canceled, alone or in a bundle, even across a crash. A sale's number, buyer, tick, offer, price and garments never change.
 2. A winner pays exactly the price that they quoted.
 3. No price falls below the seller's floor. A bundle's floor is the sum of its garments' floors.
 4. A claim that quotes an expired or unissued tick never wins, and one that arrives in time isn't made late by a slow disk.
@@ -13,10 +13,15 @@ None.
 7. Only the seller runs the sale, and nobody claims in another buyer's name.
 8. A claim is sealed. Until its round is settled, all that anyone else is shown is whether a tick that has expired was quoted, because the next tick comes only if none was. That tells them the oldest tick that was quoted, but not by whom, for what, at what price or how often. Afterwards they're told the winners, and never the claims that lost.
 9. A floor shows only in a price that it holds up. A garment's shows when its price falls by less than its drop, and a bundle's when it costs more than its discount would make it.
-10. When buyers quote the same price for the same garments, nobody can work out who will win, and each such tie is drawn afresh.
+10. When buyers quote the same price for the same garments, nobody can work out who will win, and each such tie is drawn afresh, even for garments that were put back.
 11. If the server starts, every token that it was given can sign in. Otherwise it exits with code 2, and never shows the token.
 12. No crowd of strangers, and no one buyer, can keep the seller or another buyer out by holding connections open.
 13. A place is free again once its connection has ended, however it ended.
+14. A buyer owes exactly the prices of their unpaid sales.
+15. A mark or a cancellation that got `OK` survives a crash, and a crash never leaves a cancellation half done.
+16. Only an unpaid sale can be canceled, and it stays canceled.
+17. Only the seller and its buyer are shown whether a sale that isn't canceled has been paid.
+18. Every watcher gets this rack's `SOLD` and `CANCELED` lines once each, in the order that they happened, and a `CANCELED` line before any board that offers its garments again.
 
 ## Other rules
 - A claim is a promise to pay, so a buyer needs a token from the seller. The server records who owes what, and takes no payment.
@@ -36,11 +41,15 @@ None.
 - Tick numbers and sale numbers are never used again, even on a new rack or after a restart.
 - After a pause, the ticks that are already out can be quoted until they expire, and their claims are settled.
 - A claim's reply waits for any save that's under way. Up to 512 claims can wait on one connection, or fewer with other requests among them. Any more are judged as if they arrived once those were answered.
-- A watcher who reads slowly may skip boards, but never a sale.
+- A watcher who reads slowly may skip boards, but never a sale or a cancellation. They still get those of a rack that was cleared while they were behind.
 - While the disk is full, prices hold and nothing is announced. The round is settled once there's room.
 - When many connections are ended within 8 seconds (more than a sixth of all that the server can hold), the rest are closed straight after their last reply. A client that's still sending may then be reset.
 - A connection that has sent no request yet has no place, and gets `BYE full` if a full server needs its room.
 - A connection keeps its place until its claims have been answered, even if its client hangs up first.
 - A client that isn't watching is disconnected after five silent minutes.
+- A sale that was saved before payments were recorded begins unpaid. If it's canceled, each of its garments starts again from the price that was saved for it then, which may be as low as its floor.
+- A sale at a price of 0 is unpaid until it's marked, so its buyer is listed by `OWED`.
+- A sale number that's too large for 63 bits, or a name in `BILL` that no buyer could have, gives `ERR bad`. A malformed request gives that whoever sends it.
+- While ticks are out, a canceled sale's garments count as unsold at once, though no board shows them yet. So they can go in a new bundle, and the sale doesn't stop if everything else sells.
 - A restart keeps the sales and the rack, and voids the claims that weren't settled. The sale stays paused until the seller starts it.
 - Adding or removing a buyer takes a restart.
