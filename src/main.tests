@@ -3,7 +3,7 @@ import json
 import tasks
 import server/scenarios {
   checkpoint, close, kill, power_loss, send_sigterm, set_disk_fault, start, wait, write_bytes,
-  write_bytes_until,
+  write_bytes_until, write_file,
 }
 
 with scenarios
@@ -370,6 +370,69 @@ test "a line that isn't a command closes the connection, and the lines after it 
 test "a line that's too long closes the connection" {
   with_server(() => {
     expect send("stranger", "GARMENT {"x".repeat(5_000)}") == "BYE too_long"
+  })
+}
+
+// ## Settling up
+
+const readme_rack = [
+  "GARMENT coat 5000 3000 500",
+  "GARMENT hat 1000 500 100",
+  "GARMENT scarf 2000 1000 100",
+  "BUNDLE winter 10 coat hat scarf",
+  "SET pair 5 coat hat",
+]
+
+const show_news: List<Text> = [
+  "SOLD 1 ann 1 coat 5000 coat",
+  "SOLD 2 bo 1 hat 1000 hat",
+  "SOLD 3 ann 3 scarf 1800 scarf",
+]
+
+// Tick 1 is 100 ms old when this returns, and "screen" is watching.
+fn start_show() {
+  stock(readme_rack)
+  for name in ["ann", "bo"] { sign_in(name) }
+  _ = send("screen", "WATCH")
+  expect send("seller", "START") == "OK"
+}
+
+// Sells out README.md's rack. The last tick is 4.
+fn play_show() {
+  start_show()
+  expect send("ann", "CLAIM 1 coat 5000") == "OK"
+  expect send("bo", "CLAIM 1 hat 1000") == "OK"
+  first_round = receive_until("screen", "TICK 3")
+  expect send("ann", "CLAIM 3 scarf 1800") == "OK"
+  expect sold_lines(first_round + receive_until("screen", "PAUSED 0")) == show_news
+}
+
+// The same show, as it was saved by the last version that had no payments.
+const old_show: [(Str, [u8])] = embed "old_show/"
+
+fn open_old_show() {
+  for (name, contents) in old_show { write_file("old/{name}", contents) }
+  restart_with(["--data", "old"])
+  for name in ["seller", "ann", "bo"] { sign_in(name) }
+  expect sold_lines(send("screen", "WATCH")) == show_news
+}
+
+test "after a show, the seller sees what everyone owes, and a buyer sees just their own bill" {
+  is_old = each(false, true)
+  with_server(() => {
+    if is_old { open_old_show() } else { play_show() }
+    expect send("seller", "OWED") == "OK 2\nOWES ann 6800 2\nOWES bo 1000 1"
+    for client in ["ann", "seller"] {
+      expect send(client, "BILL ann 0")
+        == "OK 2 6800\nDUE 1 ann 1 coat 5000 coat\nDUE 3 ann 3 scarf 1800 scarf"
+      expect send(client, "BILL ann 1") == "OK 1 6800\nDUE 3 ann 3 scarf 1800 scarf"
+      expect send(client, "BILL ann 9223372036854775807") == "OK 0 6800"
+    }
+
+    expect send("seller", "BILL zed 0") == "OK 0 0"
+    for client in ["bo", "guest"] {
+      for line in ["BILL ann 0", "BILL zed 0", "OWED"] { expect send(client, line) == "ERR denied" }
+    }
   })
 }
 

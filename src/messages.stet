@@ -1,7 +1,7 @@
 // Words what the server tells the audience. A floor is never shown.
 import ./auction { Auction }
 import ./rack { Offer, Rack }
-import ./sales { Sale, Sales }
+import ./sales { Sale, Sales, all_debts, debt_of, unpaid_after }
 import ./terms { Name }
 
 const page_size = 100
@@ -15,6 +15,17 @@ pub fn news(sales: [(Int, Sale)], board: Str) -> Text {
 pub fn sales_page(sales: Sales, after: Int) -> Text {
   rows = sales.all().after(after).limit(page_size).to_list()
   "OK {rows.size}\n" + rows.map(((number, sale)) => sale_line("SALE", number, sale)).join("")
+}
+
+pub fn debts(sales: Sales) -> Text {
+  lines = all_debts(sales).map(debt => "OWES {debt.buyer} {debt.total} {debt.sale_count}\n")
+  "OK {lines.size}\n" + lines.join("")
+}
+
+pub fn bill_page(sales: Sales, buyer: Name, after: Int) -> Text {
+  rows = unpaid_after(sales, buyer, after, page_size)
+  "OK {rows.size} {debt_of(sales, buyer).total}\n"
+    + rows.map(((number, sale)) => sale_line("DUE", number, sale)).join("")
 }
 
 fn sale_line(word: Str, number: Int, sale: Sale) -> Text {

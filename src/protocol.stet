@@ -12,6 +12,8 @@ pub type Request =
   | sign_in_seller(token: Text)
   | sign_in_buyer(token: Text)
   | list_sales(after: Int)
+  | list_debts
+  | bill(buyer: Name, after: Int)
   | buy(Quote)
   | manage(SellerCommand)
 
@@ -24,6 +26,8 @@ pub fn parse(line: [u8]) -> Request fails Refusal {
     "SELLER" => :sign_in_seller(only_word(arguments))
     "BUYER" => :sign_in_buyer(only_word(arguments))
     "SALES" => :list_sales(parse_number(only_word(arguments)))
+    "OWED" => without_arguments(:list_debts, arguments)
+    "BILL" => parse_bill(arguments)
     "CLAIM" => :buy(parse_quote(arguments))
     "GARMENT" => :manage(:add_garment(parse_garment(arguments)))
     "BUNDLE" => :manage(:add_bundle(parse_bundle(:repriced, arguments)))
@@ -52,6 +56,11 @@ fn without_arguments(take request: Request, arguments: [Str]) -> Request {
 fn only_word(arguments: [Str]) -> Text {
   [word] = arguments else fail Refusal.bad
   word
+}
+
+fn parse_bill(arguments: [Str]) -> Request {
+  [buyer, after] = arguments else fail Refusal.bad
+  :bill(parse_name(buyer), parse_number(after))
 }
 
 fn parse_quote(arguments: [Str]) -> Quote {

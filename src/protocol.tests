@@ -16,6 +16,11 @@ test "a malformed argument is refused" {
     "CLAIM 1 coat",
     "CLAIM -1 coat 50",
     "CLAIM 1 coat 64000000000001",
+    "OWED ann",
+    "BILL ann",
+    "BILL Ann 0",
+    "BILL ann -1",
+    "BILL ann 0 0",
     "SELLER",
     "BUYER two words",
     "GARMENT coat 5000 3000",

@@ -6,12 +6,23 @@ import ./winners { Bid }
 
 pub data Sale { rack: Int, buyer: Name, tick: Int, offer: Name, price: Price, garments: List<Name> }
 
-pub data SaleIndexes { garment: store.Index<(Int, Text)> }
+// An index's totals stop at 2^56, which about a thousand of the dearest sales would reach. So the
+// whole millions in each price are added up apart from the rest.
+const million = 1_000_000
+
+pub data SaleIndexes {
+  garment: store.Index<(Int, Text)>,
+  debtor: store.Index<Text>,
+  debtor_millions: store.Index<Text>,
+}
 
 pub SaleIndexes is store.Indexes<Int, Sale> {
-  // The store refuses any change that would sell a garment twice.
   fn add_keys(edit self, _number: Int, sale: Sale) {
+    // The store refuses any change that would sell a garment twice.
     for name in sale.garments { @garment.add_unique((sale.rack, name)) }
+
+    @debtor.add_amount(sale.buyer, sale.price % million)
+    @debtor_millions.add_amount(sale.buyer, sale.price / million)
   }
 }
 
@@ -44,4 +55,33 @@ pub fn Sale.of(winner: Bid, rack: Rack) -> Sale {
 pub fn Sale.covers_floor(self, rack: Rack) -> Bool {
   @price
     >= rack.garments.filter(garment => @garments.has(garment.name)).sum(garment => garment.floor)
+}
+
+// ## What's owed
+
+pub data Debt { buyer: Text, total: i128, sale_count: Int }
+
+pub fn debt_of(sales: Sales, buyer: Str) -> Debt {
+  millions = sales.sum_by(it => it.debtor_millions, buyer)
+  total = i128(millions) * million + sales.sum_by(it => it.debtor, buyer)
+  Debt { buyer, total, sale_count: sales.count_by(it => it.debtor, buyer) }
+}
+
+// Returns a debt for each buyer who has an unpaid sale, in byte order of their names.
+pub fn all_debts(sales: Sales) -> List<Debt> {
+  var debts = List<Debt>()
+  while first_debtor_after(sales, debts.last()?.buyer else "") is some(buyer) {
+    debts.push(debt_of(sales, buyer))
+  }
+
+  debts
+}
+
+fn first_debtor_after(sales: Sales, name: Str) -> Text? {
+  for row in sales.all_by(it => it.debtor).after(name) { return row.walk_key() }
+  none
+}
+
+pub fn unpaid_after(sales: Sales, buyer: Str, after: Int, max_count: Int) -> List<(Int, Sale)> {
+  sales.all_with_key(it => it.debtor, buyer).after(after).limit(max_count).to_list()
 }

@@ -163,6 +163,12 @@ fn Session.respond(
   claim before manage(command) { (old self).role() is :seller and request == :manage(command) }
   claim before messages.sales_page(_, _) { (old self).role() is not :visitor }
 
+  // Only the seller and the buyer themselves are shown what a buyer owes.
+  claim before messages.debts(_) { (old self).role() is :seller }
+  claim before messages.bill_page(_, buyer, _) {
+    (old self).role() is :seller or (old self).role() == :buyer(buyer)
+  }
+
   // A claim is entered as it was sent, in the name of whoever signed in, at the time it was read.
   claim before Entry.new(buyer, quote, now) {
     (old self).role() == :buyer(buyer) and request == :buy(quote) and Clock.monotonic returned now
@@ -186,6 +192,14 @@ fn Session.respond(
     :list_sales(after) => {
       if @role() is :visitor { fail Refusal.denied }
       return :ready(Message { text: messages.sales_page(database.state().sales, after) })
+    }
+    :list_debts => {
+      if @role() is not :seller { fail Refusal.denied }
+      return :ready(Message { text: messages.debts(database.state().sales) })
+    }
+    :bill(buyer, after) => {
+      if @role() is not :seller and @role() != :buyer(buyer) { fail Refusal.denied }
+      return :ready(Message { text: messages.bill_page(database.state().sales, buyer, after) })
     }
     :buy(quote) => {
       :buyer(name) = @role() else fail Refusal.denied

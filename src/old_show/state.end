@@ -1,0 +1,2 @@
+
+409845429 2822 15 2 1533
