@@ -46,6 +46,10 @@ claim never uses State.update except [talk.manage, auctioneer.advance]
 claim never uses Auction.place_bid except [State.place_bids]
 claim never uses Entry.new except [talk.Session.respond]
 
+// Nor is there another way to mark a sale.
+claim never uses talk.mark_sales except [talk.Session.respond]
+claim never uses State.mark_sales except [talk.mark_sales]
+
 // A watcher only moves on where its news is sent.
 claim never uses Watcher.catch_up except [talk.Session.next_line]
 

@@ -14,6 +14,7 @@ pub type Request =
   | list_sales(after: Int)
   | list_debts
   | bill(buyer: Name, after: Int)
+  | mark_sales(numbers: List<Int>, is_paid: Bool)
   | buy(Quote)
   | manage(SellerCommand)
 
@@ -28,6 +29,8 @@ pub fn parse(line: [u8]) -> Request fails Refusal {
     "SALES" => :list_sales(parse_number(only_word(arguments)))
     "OWED" => without_arguments(:list_debts, arguments)
     "BILL" => parse_bill(arguments)
+    "PAID" => :mark_sales(parse_numbers(arguments), true)
+    "UNPAID" => :mark_sales(parse_numbers(arguments), false)
     "CLAIM" => :buy(parse_quote(arguments))
     "GARMENT" => :manage(:add_garment(parse_garment(arguments)))
     "BUNDLE" => :manage(:add_bundle(parse_bundle(:repriced, arguments)))
@@ -108,5 +111,10 @@ fn parse_bundle(kind: BundleKind, arguments: [Str]) -> Bundle {
 fn parse_name(word: Str) -> Name { Name.of(word) else fail Refusal.bad }
 
 fn parse_number(word: Str) -> Int { word.parse_digits(10) else fail Refusal.bad }
+
+fn parse_numbers(words: [Str]) -> List<Int> {
+  if words.is_empty() { fail Refusal.bad }
+  words.map(word => parse_number(word))
+}
 
 fn parse_cents(word: Str) -> Cents { Cents.of(parse_number(word)) else fail Refusal.bad }

@@ -21,6 +21,10 @@ test "a malformed argument is refused" {
     "BILL Ann 0",
     "BILL ann -1",
     "BILL ann 0 0",
+    "PAID",
+    "PAID one",
+    "UNPAID 1 -2",
+    "UNPAID 1 9223372036854775808",
     "SELLER",
     "BUYER two words",
     "GARMENT coat 5000 3000",

@@ -6,7 +6,7 @@ pub type Refusal =
   | throttled  // This address has tried too many wrong tokens.
   | denied     // The client isn't signed in as someone who may do that.
   | exists     // Something on this rack already has that name.
-  | missing    // There's no such garment, or no such offer in the quoted tick.
+  | missing    // There's no such garment or sale, or no such offer in the quoted tick.
   | sold       // A garment in the new bundle has been sold.
   | unissued   // The quoted tick hasn't been issued.
   | expired    // The quoted tick has expired.

@@ -1,10 +1,21 @@
 // The record of what was sold, to whom and for how much.
 import server/store
 import ./rack { Rack }
+import ./refusal { Refusal }
 import ./terms { Name, Price }
 import ./winners { Bid }
 
-pub data Sale { rack: Int, buyer: Name, tick: Int, offer: Name, price: Price, garments: List<Name> }
+pub type Status = unpaid | paid
+
+pub data Sale {
+  rack: Int,
+  buyer: Name,
+  tick: Int,
+  offer: Name,
+  price: Price,
+  garments: List<Name>,
+  status: Status = :unpaid,
+}
 
 // An index's totals stop at 2^56, which about a thousand of the dearest sales would reach. So the
 // whole millions in each price are added up apart from the rest.
@@ -21,8 +32,10 @@ pub SaleIndexes is store.Indexes<Int, Sale> {
     // The store refuses any change that would sell a garment twice.
     for name in sale.garments { @garment.add_unique((sale.rack, name)) }
 
-    @debtor.add_amount(sale.buyer, sale.price % million)
-    @debtor_millions.add_amount(sale.buyer, sale.price / million)
+    if sale.status is :unpaid {
+      @debtor.add_amount(sale.buyer, sale.price % million)
+      @debtor_millions.add_amount(sale.buyer, sale.price / million)
+    }
   }
 }
 
@@ -43,6 +56,7 @@ pub spec fn Sale.records(self, winner: Bid, rack: Rack) -> Bool {
     and @offer == winner.offer
     and @price == winner.price
     and @garments == rack.names_in(winner.garments)
+    and @status is :unpaid
 }
 
 pub fn Sale.of(winner: Bid, rack: Rack) -> Sale {
@@ -55,6 +69,22 @@ pub fn Sale.of(winner: Bid, rack: Rack) -> Sale {
 pub fn Sale.covers_floor(self, rack: Rack) -> Bool {
   @price
     >= rack.garments.filter(garment => @garments.has(garment.name)).sum(garment => garment.floor)
+}
+
+// ## Payments
+
+pub fn Sale.may_become(self, later: Sale) -> Bool { later == Sale { ..self, status: later.status } }
+
+// Marks all of these sales, or fails for the first that can't be marked and changes nothing.
+pub fn mark(edit sales: Sales, numbers: [Int], is_paid: Bool) {
+  for number in numbers {
+    if not sales.has(number) { fail Refusal.missing }
+  }
+
+  status: Status = if is_paid { :paid } else { :unpaid }
+  for number in numbers {
+    _ = sales.update(number, sale => { sale.status = status })
+  }
 }
 
 // ## What's owed

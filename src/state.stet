@@ -6,7 +6,7 @@ import ./entry { Entry, Outcome }
 import ./garment_set { GarmentSet }
 import ./messages
 import ./rack { Rack }
-import ./sales { Sale, Sales, are_numbered }
+import ./sales { Sale, Sales, are_numbered, mark }
 import ./winners { Bid, garments_in }
 
 // The key of a table that has just one row.
@@ -33,13 +33,20 @@ pub State is saved_state.Stored {
   // This runs after every change, and nothing is saved if a rule is broken.
   fn rules(before: State, after: State, edit tx: saved_state.Tx) {
     sales_are_kept = tx.keeps_rule(
-      "a sale is never changed or removed",
-      after.sales.all_old_rows(before.sales, _ => false),
+      "a sale is never removed, and only its status changes",
+      after.sales.all_changes(before.sales, (_, earlier, later) => {
+        sale = earlier else return true
+        later is some(changed) and sale.may_become(changed)
+      }),
     )
     proved require sales_are_kept
 
-    floors_are_met =
-      after.sales.all_new_values(before.sales, sale => sale, sale => sale.covers_floor(before.rack))
+    // An older sale may be from another rack, whose garments had the same names and other floors.
+    floors_are_met = after.sales.all_changes(before.sales, (_, earlier, later) => {
+      sale = later else return true
+      earlier is not none or sale.covers_floor(before.rack)
+    })
+
     tx.guard_rule("nothing is sold below its floor", floors_are_met)
 
     if not tx.skips_proof {
@@ -182,6 +189,10 @@ fn record(edit sales: Sales, winners: [Bid], rack: Rack) {
   claim are_recorded(winners, rack, old sales, sales)
 
   for winner in winners { sales.insert(sales.size() + 1, Sale.of(winner, rack)) }
+}
+
+pub fn State.mark_sales(edit self, numbers: [Int], is_paid: Bool) {
+  mark(edit @sales, numbers, is_paid)
 }
 
 // Edits the auction in a way that sells nothing.

@@ -29,7 +29,8 @@ test "nothing can be sold below its floor" {
   expect not is_allowed(state => state.sales.insert(2, sale(["hat", "scarf"], 59)))
 }
 
-test "a sale can't be changed or removed" {
+test "a sale can't be changed or removed, apart from its status" {
+  expect is_allowed(state => state.sales.put(1, Sale { ..sale(["coat"], 50), status: :paid }))
   expect not is_allowed(state => state.sales.put(1, sale(["coat"], 51)))
   expect not is_allowed(state => state.sales.remove(1))
 }

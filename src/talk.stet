@@ -161,6 +161,10 @@ fn Session.respond(
 ) -> Reply {
   // Only the seller runs the sale, and it's their own command that's carried out.
   claim before manage(command) { (old self).role() is :seller and request == :manage(command) }
+  claim before mark_sales(numbers, is_paid) {
+    (old self).role() is :seller and request == :mark_sales(numbers, is_paid)
+  }
+
   claim before messages.sales_page(_, _) { (old self).role() is not :visitor }
 
   // Only the seller and the buyer themselves are shown what a buyer owes.
@@ -201,6 +205,10 @@ fn Session.respond(
       if @role() is not :seller and @role() != :buyer(buyer) { fail Refusal.denied }
       return :ready(Message { text: messages.bill_page(database.state().sales, buyer, after) })
     }
+    :mark_sales(numbers, is_paid) => {
+      if @role() is not :seller { fail Refusal.denied }
+      mark_sales(numbers, is_paid)
+    }
     :buy(quote) => {
       :buyer(name) = @role() else fail Refusal.denied
       return :awaited(Inbox.add(Entry(name, quote, Clock.monotonic())))
@@ -220,6 +228,10 @@ fn manage(command: SellerCommand) {
   database.change(rules.no_caller(), (state, _) => {
     state.update(auction => commands.carry_out(command, edit auction))
   })
+}
+
+fn mark_sales(numbers: [Int], is_paid: Bool) {
+  database.change(rules.no_caller(), (state, _) => state.mark_sales(numbers, is_paid))
 }
 
 pub fn send_goodbye(socket: net.Conn, reason: listener.EndReason) {
