@@ -3,7 +3,7 @@
 //
 // Once a tick that someone quoted has expired, no more are issued, and the round is settled when
 // the last one expires. So a round is decided by what was quoted and not by when it arrived, and no
-// tick outlasts a sale.
+// tick outlasts a sale. Putting garments back ends a round in the same way.
 import sha256
 import ./garment_set { GarmentSet, overlap }
 import ./rack { Bundle, Garment, Offer, Rack }
@@ -26,9 +26,11 @@ pub type Auction {
   pub readonly timing: Timing,
   pub readonly rack: Rack,
   pub readonly is_running: Bool = false,
-  pub readonly ticks: List<Tick> = [],  // The oldest is first.
-  pub readonly bids: List<Bid> = [],    // Only the best for each set of garments is kept.
-  earliest_quoted: Int? = none,         // The oldest tick that was quoted in this round.
+  pub readonly ticks: List<Tick> = [],      // The oldest is first.
+  pub readonly bids: List<Bid> = [],        // Only the best for each set of garments is kept.
+  earliest_quoted: Int? = none,             // The oldest tick that was quoted in this round.
+  pub readonly has_put_back: Bool = false,  // Whether garments came back during this round.
+  round_number: Int = 1,
 }
   // A bid is never for a garment that has been sold, or left behind when its round's ticks are
   // gone.
@@ -46,14 +48,17 @@ pub type Auction {
     every offer in tick.offers.value { @rack.accepts(offer.garments, offer.price) }
   }
 
-  // Whatever is done, a sold garment stays sold and a floor stays as it is, for as long as their
-  // rack is up.
-  claim every method { @rack.number > old @rack.number or @rack.follows(old @rack) }
-  claim every method except [clear] { @rack.follows(old @rack) }
+  // For as long as their rack is up, a floor stays as it is, and a sold garment stays sold unless
+  // it's put back.
+  claim every method {
+    @rack.number > old @rack.number or @rack.keeps_terms_of(old @rack)
+  }
+  claim every method except [clear] { @rack.keeps_terms_of(old @rack) }
+  claim every method except [clear, put_back] { @rack.follows(old @rack) }
 
   // Nothing else hangs up a garment or sells one.
   claim every method except [add_garment, clear] { @rack.garments.size == old @rack.garments.size }
-  claim every method except [advance, settle, clear] { @rack.sold == old @rack.sold }
+  claim every method except [advance, settle, clear, put_back] { @rack.sold == old @rack.sold }
 
   // The timing and the key for drawing lots are never replaced.
   claim every method { @timing == old @timing and @draw_key == old @draw_key }
@@ -112,6 +117,13 @@ pub fn Auction.start(edit self) {
 
 // The ticks that are already out can still be quoted until they expire.
 pub fn Auction.pause(edit self) { @is_running = false }
+
+// Puts a canceled sale's garments back on the rack. The ticks that are out keep their offers, and
+// the next one waits until their round is settled.
+pub fn Auction.put_back(edit self, names: [Name]) {
+  @rack.put_back(names)
+  @has_put_back = not @ticks.is_empty()
+}
 
 // ## Claims
 
@@ -220,10 +232,10 @@ fn Auction.why_not_on_offer(self, quote: Quote, now: MonotonicTime) -> Refusal {
   if tick.offers.value.any(offer => offer.name == quote.offer) { :price } else { :missing }
 }
 
-// A buyer's lot in a tie. They can't predict it, or draw again by claiming again. The same garments
-// are never in two rounds, since a claim only loses if one of its garments is sold.
+// A buyer's lot in a tie. They can't predict it, or draw again by claiming again. Garments that
+// were put back can be tied for again, so each round has its own lots.
 fn Auction.draw(self, buyer: Name, garments: GarmentSet) -> u64 {
-  digest = sha256.hmac(@draw_key, "{@rack.number} {garments} {buyer}").to_send()
+  digest = sha256.hmac(@draw_key, "{@round_number} {garments} {buyer}").to_send()
   digest.be64(0) else panic("a digest has 32 bytes")
 }
 
@@ -238,7 +250,7 @@ pub fn Auction.next_due(self) -> MonotonicTime? {
 // Returns none while the sale is paused, or its prices are held for the end of a round.
 fn Auction.next_tick_time(self) -> MonotonicTime? {
   is_held = @earliest_quoted is some(number) and not @ticks.any(tick => tick.number == number)
-  if is_held or not @is_running { return none }
+  if is_held or @has_put_back or not @is_running { return none }
   newest = @ticks.last() else return MonotonicTime.distant_past()
   newest.shown_at + @timing.tick
 }
@@ -305,6 +317,8 @@ fn Auction.settle(edit self) -> List<Bid> {
   @ticks.clear()
   @bids.clear()
   @earliest_quoted = none
+  @has_put_back = false
+  @round_number += 1
   for at, winner in winning_bids {
     invariant @rack.sold == old @rack.sold | garments_in(winning_bids[..at])
 

@@ -129,3 +129,38 @@ test "the ties for the same place on one rack after another are shared out too" 
   racks = ties_won_by_ann(each(0, 1, 2), rack_count: 64, garment_count: 1)
   expect 18 <= racks.count(ties => ties[0]) <= 46
 }
+
+test "a garment that's put back waits for the ticks that are out, even over a pause" {
+  var auction = started_auction()
+  auction.bid(1, "ann", 1, "coat", 50)
+  expect auction.run_until(3500) == ["ann coat 50"]  // Ticks 3 and 4 are out.
+  auction.put_back(["coat"])
+  if each(false, true) {
+    auction.pause()
+    auction.start()
+  }
+
+  expect auction.bid(3600, "ann", 4, "coat", 50) fails :missing
+  expect auction.run_until(4999).is_empty()
+  expect messages.board(auction) == "TICK 4 1\nOFFER hat 20 hat\n"
+  expect auction.run_until(5000).is_empty()
+  expect messages.board(auction)
+    == "TICK 5 3\nOFFER coat 50 coat\nOFFER hat 20 hat\nOFFER pair 63 coat hat\n"
+  _ = auction.run_until(6000)
+  expect auction.rack.last_tick == 6
+}
+
+test "the ties for a garment that's put back again and again are shared out too" {
+  var auction = Auction(Timing { tick: 1s, lag: 0s }, Rack(), List.filled(32, each(0, 1, 2)))
+  auction.add_garment(Garment { name: "coat", price: 5, floor: 0, drop: 1 })
+  var anns_wins = 0
+  for tick in 1..=64 {
+    auction.start()
+    _ = auction.advance(at(1000 * tick))
+    for buyer in ["ann", "bo"] { auction.bid(1000 * tick, buyer, tick, "coat", 5) }
+    anns_wins += auction.advance(at(1000 * tick + 1000)).count(winner => winner.buyer == "ann")
+    auction.put_back(["coat"])
+  }
+
+  expect 18 <= anns_wins <= 46
+}

@@ -10,7 +10,16 @@ import ./terms { Cents, Name, Percent, Price }
 pub const max_bundles = 20
 
 // `price` is what the next tick will ask, and `drop` is how far it falls after each tick.
-pub data Garment { name: Name, price: Cents, floor: Cents, drop: Cents } where floor <= price
+pub data Garment {
+  name: Name,
+  price: Cents,
+  floor: Cents,
+  drop: Cents,
+  first_asked: Cents? = none,  // The next tick fills this in, even for an older version's garment.
+} where floor <= price and price <= (first_asked else price)
+
+// The price that it was hung up with, and starts again from if it's put back.
+pub fn Garment.starting_price(self) -> Cents { @first_asked else @price }
 
 // What happens to a bundle when some of its garments are sold.
 pub type BundleKind =
@@ -40,26 +49,33 @@ pub type Rack {
   pub readonly last_tick: TickCount = 0,  // Ticks count from 1, and no number is used twice.
 } where garments.size <= max_garments and bundles.size <= max_bundles
   claim every bundle in @bundles { garment_set.fits(bundle.garments, @garments.size) }
-  claim every method { @follows(old self) }
+  claim every method { @keeps_terms_of(old self) }
+  claim every method except [put_back] { @follows(old self) }
   claim every method except [add_garment] { @garments.size == old @garments.size }
-  claim every method except [sell] { @sold == old @sold }
+  claim every method except [sell, put_back] { @sold == old @sold }
 
 pub Rack is store.Row
 
 pub fn Rack.new() -> Rack { Rack {} }
 
 // Whether this is the same rack at a later time. Each garment is still in its place, on the terms
-// that the seller gave it and at no higher a price, and what was sold is still sold.
-pub spec fn Rack.follows(self, earlier: Rack) -> Bool {
+// that the seller gave it.
+pub spec fn Rack.keeps_terms_of(self, earlier: Rack) -> Bool {
   @number == earlier.number
-    and earlier.sold & ~@sold == 0
     and @garments.size >= earlier.garments.size
     and every at in 0..earlier.garments.size {
       @garments[at].name == earlier.garments[at].name
         and @garments[at].floor == earlier.garments[at].floor
         and @garments[at].drop == earlier.garments[at].drop
-        and @garments[at].price <= earlier.garments[at].price
+        and @garments[at].starting_price() == earlier.garments[at].starting_price()
     }
+}
+
+// Whether nothing has been put back either: no price is higher, and what was sold is still sold.
+pub spec fn Rack.follows(self, earlier: Rack) -> Bool {
+  @keeps_terms_of(earlier)
+    and earlier.sold & ~@sold == 0
+    and every at in 0..earlier.garments.size { @garments[at].price <= earlier.garments[at].price }
 }
 
 // ## Stocking
@@ -185,6 +201,7 @@ pub fn Rack.issue_tick(edit self) -> (Int, List<Offer>) {
 
   offers = @offers()
   for edit garment in @garments {
+    garment.first_asked = garment.starting_price()
     garment.price = max(garment.price - garment.drop, garment.floor)
   }
 
@@ -201,6 +218,16 @@ pub fn Rack.sell(edit self, garments: GarmentSet) {
   claim @sold == old @sold | garments
 
   @sold |= garments
+}
+
+// Undoes the sale of these garments.
+pub fn Rack.put_back(edit self, names: [Name]) {
+  for position, edit garment in @garments {
+    if names.has(garment.name) {
+      garment.price = garment.starting_price()
+      @sold &= ~garment_set.only(position)
+    }
+  }
 }
 
 pub spec fn Rack.names_in(self, set: GarmentSet) -> [Name] {

@@ -61,3 +61,19 @@ test "a full rack at the highest prices takes no more" {
   expect rack.add_bundle(bundle("more", :withdrawn, 0, names)) fails :full
   expect rack.offers().size == 84 and rack.offers()[83].price == 32 * price
 }
+
+test "garments that are put back start again in their places, and their bundles return" {
+  var rack = sample_rack()
+  _ = rack.issue_tick()
+  rack.sell(0b111)
+  _ = rack.issue_tick()
+  rack.put_back(["scarf"])
+  expect rack.listing() == "scarf 2000"
+  _ = rack.issue_tick()
+  rack.put_back(["coat"])
+  expect rack.listing() == "coat 5000, scarf 1900, winter 6210"
+  rack.put_back(["hat"])
+  expect rack.listing() == "coat 5000, hat 1005, scarf 1900, winter 7115, outfit 6324"
+  for _ in 0..100 { _ = rack.issue_tick() }
+  expect rack.listing() == "coat 3000, hat 800, scarf 500, winter 4300, outfit 4300"
+}
