@@ -46,9 +46,12 @@ claim never uses State.update except [talk.manage, auctioneer.advance]
 claim never uses Auction.place_bid except [State.place_bids]
 claim never uses Entry.new except [talk.Session.respond]
 
-// Nor is there another way to mark a sale.
+// Nor is there another way to mark or cancel a sale, or to put its garments back.
 claim never uses talk.mark_sales except [talk.Session.respond]
 claim never uses State.mark_sales except [talk.mark_sales]
+claim never uses talk.cancel_sale except [talk.Session.respond]
+claim never uses State.cancel_sale except [talk.cancel_sale]
+claim never uses Auction.put_back except [State.cancel_sale]
 
 // A watcher only moves on where its news is sent.
 claim never uses Watcher.catch_up except [talk.Session.next_line]

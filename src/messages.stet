@@ -1,20 +1,32 @@
 // Words what the server tells the audience. A floor is never shown.
 import ./auction { Auction }
 import ./rack { Offer, Rack }
-import ./sales { Sale, Sales, all_debts, debt_of, unpaid_after }
+import ./sales { Cancellation, Sale, Sales, all_debts, debt_of, unpaid_after }
 import ./terms { Name }
 
 const page_size = 100
 
-// What a watcher is sent: a line for each new sale, and then the board.
-pub fn news(sales: [(Int, Sale)], board: Str) -> Text {
-  sales.map(((number, sale)) => sale_line("SOLD", number, sale)).join("") + board
+// What a watcher is sent: a line for each new sale and cancellation, and then any new board.
+pub fn news(sales: [(Int, Sale)], cancellations: [Cancellation], board: Str) -> Text {
+  var lines = sales.map(((number, sale)) => (number, sale_line("SOLD", number, sale)))
+  for cancellation in cancellations {
+    lines.push((cancellation.last_sale, "CANCELED {cancellation.sale}\n"))
+  }
+
+  // The sort is stable, so each sale is followed by the cancellations that came before the next.
+  lines.sort_by(line => line.0)
+  lines.map(line => line.1).join("") + board
 }
 
 // Its lines begin with another word, so that a watcher can't mistake them for new sales.
 pub fn sales_page(sales: Sales, after: Int) -> Text {
   rows = sales.all().after(after).limit(page_size).to_list()
-  "OK {rows.size}\n" + rows.map(((number, sale)) => sale_line("SALE", number, sale)).join("")
+  "OK {rows.size}\n" + rows.map(((number, sale)) => listed_sale(number, sale)).join("")
+}
+
+// Every buyer may read this, so it mustn't show whether the sale is paid.
+fn listed_sale(number: Int, sale: Sale) -> Text {
+  sale_line(if sale.status is :canceled { "VOID" } else { "SALE" }, number, sale)
 }
 
 pub fn debts(sales: Sales) -> Text {

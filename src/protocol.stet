@@ -15,6 +15,7 @@ pub type Request =
   | list_debts
   | bill(buyer: Name, after: Int)
   | mark_sales(numbers: List<Int>, is_paid: Bool)
+  | cancel_sale(number: Int)
   | buy(Quote)
   | manage(SellerCommand)
 
@@ -31,6 +32,7 @@ pub fn parse(line: [u8]) -> Request fails Refusal {
     "BILL" => parse_bill(arguments)
     "PAID" => :mark_sales(parse_numbers(arguments), true)
     "UNPAID" => :mark_sales(parse_numbers(arguments), false)
+    "CANCEL" => :cancel_sale(parse_number(only_word(arguments)))
     "CLAIM" => :buy(parse_quote(arguments))
     "GARMENT" => :manage(:add_garment(parse_garment(arguments)))
     "BUNDLE" => :manage(:add_bundle(parse_bundle(:repriced, arguments)))

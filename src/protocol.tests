@@ -25,6 +25,8 @@ test "a malformed argument is refused" {
     "PAID one",
     "UNPAID 1 -2",
     "UNPAID 1 9223372036854775808",
+    "CANCEL",
+    "CANCEL 1 3",
     "SELLER",
     "BUYER two words",
     "GARMENT coat 5000 3000",

@@ -13,6 +13,8 @@ pub type Refusal =
   | price      // The quoted price isn't the one in the quoted tick.
   | empty      // There's nothing left to sell.
   | running    // The rack can't be cleared until the sale is paused and its ticks have expired.
+  | paid       // A sale that's paid can't be canceled.
+  | canceled   // A sale that's canceled can't be marked.
   | full       // The rack has no room for another.
 
 // A client that sends an unknown command may be speaking another protocol, so its later lines

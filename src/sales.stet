@@ -5,7 +5,7 @@ import ./refusal { Refusal }
 import ./terms { Name, Price }
 import ./winners { Bid }
 
-pub type Status = unpaid | paid
+pub type Status = unpaid | paid | canceled
 
 pub data Sale {
   rack: Int,
@@ -29,6 +29,8 @@ pub data SaleIndexes {
 
 pub SaleIndexes is store.Indexes<Int, Sale> {
   fn add_keys(edit self, _number: Int, sale: Sale) {
+    if sale.status is :canceled { return }
+
     // The store refuses any change that would sell a garment twice.
     for name in sale.garments { @garment.add_unique((sale.rack, name)) }
 
@@ -41,6 +43,12 @@ pub SaleIndexes is store.Indexes<Int, Sale> {
 
 // Sales are numbered from 1, in the order that they were made.
 pub type Sales = store.Table<Int, Sale, store.InMemory, SaleIndexes>
+
+// A sale whose garments were put back on the rack, and the newest sale at that time.
+pub data Cancellation { sale: Int, last_sale: Int }
+
+// These are numbered in the same way. A sale from a rack that had been cleared doesn't get one.
+pub type Cancellations = store.Table<Int, Cancellation>
 
 pub spec fn are_numbered(sales: Sales) -> Bool {
   every number: Int {
@@ -73,12 +81,22 @@ pub fn Sale.covers_floor(self, rack: Rack) -> Bool {
 
 // ## Payments
 
-pub fn Sale.may_become(self, later: Sale) -> Bool { later == Sale { ..self, status: later.status } }
+pub fn Sale.may_become(self, later: Sale) -> Bool {
+  later == Sale { ..self, status: later.status } and may_follow(@status, later.status)
+}
+
+table may_follow(earlier: Status, later: Status) -> Bool {
+  :unpaid   | _                => true
+  :paid     | :unpaid or :paid => true
+  :canceled | :canceled        => true
+  _         | _                => false
+}
 
 // Marks all of these sales, or fails for the first that can't be marked and changes nothing.
 pub fn mark(edit sales: Sales, numbers: [Int], is_paid: Bool) {
   for number in numbers {
-    if not sales.has(number) { fail Refusal.missing }
+    sale = sales.get(number) else fail Refusal.missing
+    if sale.status is :canceled { fail Refusal.canceled }
   }
 
   status: Status = if is_paid { :paid } else { :unpaid }

@@ -6,7 +6,8 @@ import ./entry { Entry, Outcome }
 import ./garment_set { GarmentSet }
 import ./messages
 import ./rack { Rack }
-import ./sales { Sale, Sales, are_numbered, mark }
+import ./refusal { Refusal }
+import ./sales { Cancellation, Cancellations, Sale, Sales, are_numbered, mark }
 import ./winners { Bid, garments_in }
 
 // The key of a table that has just one row.
@@ -21,6 +22,7 @@ pub data Screen { version: Int, board: Text }
 pub type State {
   rack: Rack = Rack(),
   pub readonly sales: Sales = store.Table(),
+  pub readonly cancellations: Cancellations = store.Table(),
   auctions: store.Table<Int, Auction, store.Unsaved> = store.Table(),
   screens: store.Table<Int, Screen, store.Unsaved> = store.Table(),
 }
@@ -33,7 +35,7 @@ pub State is saved_state.Stored {
   // This runs after every change, and nothing is saved if a rule is broken.
   fn rules(before: State, after: State, edit tx: saved_state.Tx) {
     sales_are_kept = tx.keeps_rule(
-      "a sale is never removed, and only its status changes",
+      "a sale is never removed, and only its status changes, until it's canceled",
       after.sales.all_changes(before.sales, (_, earlier, later) => {
         sale = earlier else return true
         later is some(changed) and sale.may_become(changed)
@@ -52,14 +54,20 @@ pub State is saved_state.Stored {
     if not tx.skips_proof {
       proved require if before.is_valid() { after.is_valid() }
 
-      // The saved rack's floors and sold garments last until it's taken down.
+      // The saved rack's floors last until it's taken down.
       proved require if before.is_valid() {
+        after.rack.number > before.rack.number or after.rack.keeps_terms_of(before.rack)
+      }
+
+      // No garment comes back, and no price rises, unless a cancellation is saved with it.
+      proved require if before.is_valid()
+          and after.cancellations.size() == before.cancellations.size() {
         after.rack.number > before.rack.number or after.rack.follows(before.rack)
       }
 
       // No garment leaves the saved rack unless a sale is saved with it.
       proved require if before.is_valid() and after.sales.size() == before.sales.size() {
-        after.rack.number > before.rack.number or after.rack.sold == before.rack.sold
+        after.rack.number > before.rack.number or after.rack.sold & ~before.rack.sold == 0
       }
     }
   }
@@ -95,6 +103,15 @@ pub fn State.screen(self) -> Screen { @screens.get(only_row) else panic("set_up 
 pub fn State.sales_before_this_rack(self) -> Int {
   for row in @sales.all().reversed() {
     if row.value().rack != @rack.number { return row.key() }
+  }
+
+  0
+}
+
+pub fn State.cancellations_before_this_rack(self) -> Int {
+  last_sale = @sales_before_this_rack()
+  for row in @cancellations.all().reversed() {
+    if row.value().sale <= last_sale { return row.key() }
   }
 
   0
@@ -193,6 +210,22 @@ fn record(edit sales: Sales, winners: [Bid], rack: Rack) {
 
 pub fn State.mark_sales(edit self, numbers: [Int], is_paid: Bool) {
   mark(edit @sales, numbers, is_paid)
+}
+
+pub fn State.cancel_sale(edit self, number: Int) {
+  sale = @sales.get(number) else fail Refusal.missing
+  match sale.status {
+    :paid => fail Refusal.paid
+    :canceled => return
+    :unpaid => @sales.put(number, Sale { ..sale, status: :canceled })
+  }
+
+  if sale.rack != @rack.number { return }
+  var auction = @auction()
+  auction.put_back(sale.garments)
+  @put_auction(auction)
+  cancellation = Cancellation { sale: number, last_sale: @sales.size() }
+  @cancellations.insert(@cancellations.size() + 1, cancellation)
 }
 
 // Edits the auction in a way that sells nothing.

@@ -1,5 +1,6 @@
 // These tests break each of the store's rules on purpose, which the auction never does.
 import ./rack { Garment }
+import ./sales { Status }
 import ./terms { Name, Price }
 
 fn sale(garments: List<Name>, price: Price, rack: Int = 1) -> Sale {
@@ -39,4 +40,21 @@ test "a garment can't be sold twice, but its name can be used on another rack" {
   state = state_with_coat_sold()
   expect state.sales.has_conflict(2, sale(["hat", "coat"], 100))
   expect not state.sales.has_conflict(2, sale(["hat", "coat"], 100, rack: 2))
+}
+
+test "a canceled sale's garments can be sold again, but not a paid one's" {
+  status = each(Status.all)
+  var state = state_with_coat_sold()
+  state.sales.put(1, Sale { ..sale(["coat"], 50), status })
+  expect state.sales.has_conflict(2, sale(["coat"], 50)) == (status != :canceled)
+}
+
+test "a paid sale can't be canceled, and a canceled one stays canceled" {
+  (earlier, later) = each((Status.paid, Status.canceled), (:canceled, :unpaid), (:canceled, :paid))
+  var before = state_with_coat_sold(), tx = saved_state.fake_tx("", Moment.epoch())
+  before.sales.put(1, Sale { ..sale(["coat"], 50), status: earlier })
+  var after = copy before
+  after.sales.put(1, Sale { ..sale(["coat"], 50), status: later })
+  saved_state.run_rules(before, after, edit tx)
+  expect tx.broken_rule is not none
 }

@@ -165,6 +165,10 @@ fn Session.respond(
     (old self).role() is :seller and request == :mark_sales(numbers, is_paid)
   }
 
+  claim before cancel_sale(number) {
+    (old self).role() is :seller and request == :cancel_sale(number)
+  }
+
   claim before messages.sales_page(_, _) { (old self).role() is not :visitor }
 
   // Only the seller and the buyer themselves are shown what a buyer owes.
@@ -209,6 +213,10 @@ fn Session.respond(
       if @role() is not :seller { fail Refusal.denied }
       mark_sales(numbers, is_paid)
     }
+    :cancel_sale(number) => {
+      if @role() is not :seller { fail Refusal.denied }
+      cancel_sale(number)
+    }
     :buy(quote) => {
       :buyer(name) = @role() else fail Refusal.denied
       return :awaited(Inbox.add(Entry(name, quote, Clock.monotonic())))
@@ -232,6 +240,10 @@ fn manage(command: SellerCommand) {
 
 fn mark_sales(numbers: [Int], is_paid: Bool) {
   database.change(rules.no_caller(), (state, _) => state.mark_sales(numbers, is_paid))
+}
+
+fn cancel_sale(number: Int) {
+  database.change(rules.no_caller(), (state, _) => state.cancel_sale(number))
 }
 
 pub fn send_goodbye(socket: net.Conn, reason: listener.EndReason) {
