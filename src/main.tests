@@ -624,6 +624,95 @@ test "a tie for a garment that was put back is drawn afresh" {
   })
 }
 
+test "a sale that's marked and canceled at once is either paid or put back, and only once" {
+  with_server(() => {
+    play_show()
+    requests = [("a", "PAID 1"), ("b", "CANCEL 1"), ("c", "CANCEL 1")]
+    for (name, _) in requests { expect send(name, "SELLER {token("seller")}") == "OK" }
+    replies = simulate(only: [], () => tasks.map(requests, ((name, line)) => send(name, line)))
+    expect (replies, receive("screen"))
+      == if replies[0] == "OK" {
+        (["OK", "ERR paid", "ERR paid"], "")
+      } else {
+        (["ERR canceled", "OK", "OK"], "CANCELED 1\nPAUSED 1\nOFFER coat 5000 coat\n")
+      }
+  })
+}
+
+test "whatever fails, a cancellation is saved whole or not at all, and is kept if it got OK" {
+  set_time_limit(120s)
+  with_server(() => {
+    start_show()
+    expect send("ann", "CLAIM 1 coat 5000") == "OK"
+    _ = receive_until("screen", "TICK 3")
+    expect send("seller", "PAUSE") == "OK"  // The coat has to wait for tick 3, and then can't fall.
+    (reply, announced) = simulate(() => (send("seller", "CANCEL 1"), receive("screen")))
+
+    power_loss()
+    start([])
+    reconnect("seller")
+    welcome = send("after", "WATCH")
+    news = welcome.trim_prefix("OK\nSOLD 1 ann 1 coat 5000 coat\n")
+    if send("seller", "OWED") == "OK 0" {
+      expect news.starts_with("CANCELED 1\nPAUSED 5\nOFFER coat 5000 coat\n")
+    } else {
+      expect news.starts_with("PAUSED 3\nOFFER hat ")
+      expect reply != "OK" and not announced.contains("CANCELED")
+    }
+  })
+}
+
+test "whatever fails, sales are marked all or none, and stay so if that got OK" {
+  set_time_limit(120s)
+  with_server(() => {
+    play_show()
+    reply = simulate(() => send("seller", "PAID 1 2"))
+
+    power_loss()
+    start([])
+    reconnect("seller")
+    owed = send("seller", "OWED")
+    expect owed == "OK 1\nOWES ann 1800 1"
+      or (owed == "OK 2\nOWES ann 6800 2\nOWES bo 1000 1" and reply != "OK")
+  })
+}
+
+fn events_in(text: Str) -> List<Text> {
+  text.lines()
+    .filter(line => line.starts_with("SOLD") or line.starts_with("CANCELED"))
+    .map(line => line)
+}
+
+test "a watcher that stops reading later gets every sale and cancellation, in order" {
+  with_server(() => {
+    start_winter_sale()
+    names = List.filled_by(60, i => "{i}".pad_start(32, 'x'))
+    _ = send("seller", names.map(name => "GARMENT {name} 9 9 0").join("\n"))
+    _ = send("stalled", "WATCH")
+    wait(20s)  // That's more boards than its socket can hold.
+
+    tick = send("ann", "WATCH").lines()[1].words().list()[1]
+    expect send("ann", "CLAIM {tick} coat 3000\nCLAIM {tick} hat 500") == "OK\nOK"
+    _ = receive_until("ann", "SOLD")
+    expect send("seller", "CANCEL 2") == "OK"
+    next_tick = receive_until("ann", "TICK").lines()[1].words().list()[1]
+    expect send("ann", "CLAIM {next_tick} hat 1000") == "OK"
+    _ = receive_until("ann", "SOLD")
+    expect send("seller", "PAUSE\nCANCEL 3\nCANCEL 1") == "OK\nOK\nOK"
+    wait(3s)
+    expect send("seller", "CLEAR") == "OK"
+
+    expect events_in(receive_until("stalled", "PAUSED 0")) == [
+      "SOLD 1 ann {tick} coat 3000 coat",
+      "SOLD 2 ann {tick} hat 500 hat",
+      "CANCELED 2",
+      "SOLD 3 ann {next_tick} hat 1000 hat",
+      "CANCELED 3",
+      "CANCELED 1",
+    ]
+  })
+}
+
 // ## Tokens
 
 // The server must exit as for a bad setting. This returns what it printed.
