@@ -3,6 +3,9 @@ import ./rack { Garment }
 import ./sales { Status }
 import ./terms { Name, Price }
 
+// Lets other modules' tests make a State.
+pub fn empty() -> State { State {} }
+
 fn sale(garments: List<Name>, price: Price, rack: Int = 1) -> Sale {
   Sale { rack, buyer: "ann", tick: 1, offer: "any", price, garments }
 }
