@@ -1,6 +1,6 @@
 // Tries the built server over real sockets, with a full rack, the round that's slowest to settle
-// and a crowd of watchers. It runs in an empty folder, with the program's path in PROGRAM and a
-// free port in PORT.
+// and a crowd of watchers, and then settles up. It runs in an empty folder, with the program's path
+// in PROGRAM and a free port in PORT.
 import exec
 import net
 import settings
@@ -52,6 +52,19 @@ fn start_server(port: net.Port) -> exec.Child {
   server
 }
 
+// Marks every sale with the longest line that's allowed, and then puts the whole rack back.
+fn settle_up(seller: net.Conn, watcher: net.Conn, sale_count: Int) {
+  run_commands(seller, ["SELLER {seller_token}"])
+  numbers = List.filled_by(sale_count, i => " {i + 1}").join("")
+  _ = exchange(seller, ["OWED"], "OK 1\nOWES ann 64000 {sale_count}\n")
+  repeats = " 1".repeat((4_096 - "PAID{numbers}".size) / 2)
+  _ = exchange(seller, ["PAID{numbers}{repeats}", "BILL ann 0"], "OK\nOK 0 0\n")
+  run_commands(seller, ["UNPAID{numbers}"])
+  run_commands(seller, List.filled_by(sale_count, i => "CANCEL {i + 1}"))
+  news = exchange(watcher, [], "PAUSED 84\n")
+  if news.count("CANCELED") != sale_count { panic("a cancellation wasn't announced once") }
+}
+
 fn main() {
   port = settings.port("PORT") else panic("PORT isn't set")
   server = start_server(port)
@@ -93,5 +106,6 @@ fn main() {
   restarted = start_server(port)
   latecomer = net.connect("127.0.0.1", port)
   if sold_lines(exchange(latecomer, ["WATCH"], "PAUSED 0\n")) != sales { panic("a sale was lost") }
+  settle_up(net.connect("127.0.0.1", port), latecomer, sales.size)
   if exec.stop(restarted, :term, 10s) is not :exited(0) { panic("the server didn't stop cleanly") }
 }
