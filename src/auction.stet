@@ -74,6 +74,9 @@ pub type Auction {
     }
   }
 
+  // Nothing else ends the wait that follows putting garments back.
+  claim every method except [advance, settle, put_back] { @has_put_back == old @has_put_back }
+
   // Only showing a tick changes when it expires.
   claim every method except [advance, settle, mark_shown] { @ticks == old @ticks }
 
@@ -121,6 +124,9 @@ pub fn Auction.pause(edit self) { @is_running = false }
 // Puts a canceled sale's garments back on the rack. The ticks that are out keep their offers, and
 // the next one waits until their round is settled.
 pub fn Auction.put_back(edit self, names: [Name]) {
+  claim @rack.is_restocked_from(old @rack, names)
+  claim @is_running == old @is_running and @has_put_back == not @ticks.is_empty()
+
   @rack.put_back(names)
   @has_put_back = not @ticks.is_empty()
 }
@@ -286,6 +292,11 @@ pub fn Auction.advance(edit self, now: MonotonicTime) -> List<Bid> {
   }
 
   claim @earliest_quoted == if is_over { none } else { old @earliest_quoted }
+
+  // Once garments are put back, no tick is issued until the round is over.
+  claim if old @has_put_back and not is_over {
+    @has_put_back and @rack.last_tick == old @rack.last_tick
+  }
 
   // No tick is dropped early, and a new one asks at least the floor for everything.
   claim every tick in old @ticks {

@@ -37,6 +37,13 @@ pub fn floors_change_no_tick(edit a: Rack, edit b: Rack) -> Bool {
   a_tick == b_tick
 }
 
+pub fn floors_change_no_putting_back(edit a: Rack, edit b: Rack, names: [Name]) {
+  claim if (old a).differs_only_in_floors(old b) { a.differs_only_in_floors(b) }
+
+  a.put_back(names)
+  b.put_back(names)
+}
+
 pub proof fn floors_are_not_on_the_board(a: Auction, b: Auction) {
   require a.rack.differs_only_in_floors(b.rack), a.ticks == b.ticks
   require not a.ticks.is_empty() or a.rack.offers() == b.rack.offers()

@@ -29,6 +29,14 @@ fn listed_sale(number: Int, sale: Sale) -> Text {
   sale_line(if sale.status is :canceled { "VOID" } else { "SALE" }, number, sale)
 }
 
+// A sale is listed and announced in the same words whether it's paid or not.
+pub proof fn payment_is_not_shown(number: Int, sale: Sale) {
+  spec paid = Sale { ..sale, status: :paid }
+  spec unpaid = Sale { ..sale, status: :unpaid }
+  claim listed_sale(number, paid) == listed_sale(number, unpaid)
+  claim sale_line("SOLD", number, paid) == sale_line("SOLD", number, unpaid)
+}
+
 pub fn debts(sales: Sales) -> Text {
   lines = all_debts(sales).map(debt => "OWES {debt.buyer} {debt.total} {debt.sale_count}\n")
   "OK {lines.size}\n" + lines.join("")

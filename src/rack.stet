@@ -220,8 +220,30 @@ pub fn Rack.sell(edit self, garments: GarmentSet) {
   @sold |= garments
 }
 
+// Whether these garments are unsold and at their starting prices, and the rest are as they were.
+pub spec fn Rack.is_restocked_from(self, earlier: Rack, names: [Name]) -> Bool {
+  @keeps_terms_of(earlier)
+    and @garments.size == earlier.garments.size
+    and @bundles == earlier.bundles
+    and @last_tick == earlier.last_tick
+    and every at, garment in earlier.garments {
+      if names.has(garment.name) {
+        not garment_set.has(@sold, at) and @garments[at].price == garment.starting_price()
+      } else {
+        garment_set.has(@sold, at) == garment_set.has(earlier.sold, at) and @garments[at] == garment
+      }
+    }
+}
+
 // Undoes the sale of these garments.
 pub fn Rack.put_back(edit self, names: [Name]) {
+  claim @is_restocked_from(old self, names)
+  claim every at in 0..max_garments {
+    garment_set.has(@sold, at)
+      == (garment_set.has(old @sold, at)
+        and not (at < @garments.size and names.has(@garments[at].name)))
+  }
+
   for position, edit garment in @garments {
     if names.has(garment.name) {
       garment.price = garment.starting_price()

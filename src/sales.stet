@@ -50,9 +50,11 @@ pub data Cancellation { sale: Int, last_sale: Int }
 // These are numbered in the same way. A sale from a rack that had been cleared doesn't get one.
 pub type Cancellations = store.Table<Int, Cancellation>
 
-pub spec fn are_numbered(sales: Sales) -> Bool {
+pub spec fn are_numbered<V: Copy + Owned, By: store.Indexes<Int, V>>(
+  rows: store.Table<Int, V, store.InMemory, By>,
+) -> Bool {
   every number: Int {
-    (sales.row(number) is not none) == (1 <= number <= sales.size())
+    (rows.row(number) is not none) == (1 <= number <= rows.size())
   }
 }
 
@@ -94,6 +96,23 @@ table may_follow(earlier: Status, later: Status) -> Bool {
 
 // Marks all of these sales, or fails for the first that can't be marked and changes nothing.
 pub fn mark(edit sales: Sales, numbers: [Int], is_paid: Bool) {
+  claim succeeds == every number in numbers {
+    (old sales).row(number) is some(sale) and sale.status is not :canceled
+  }
+
+  claim if fails { identical(sales, old sales) }
+  claim sales.size() == old sales.size()
+  claim if succeeds {
+    every number: Int {
+      if numbers.has(number) {
+        (old sales).row(number) is some(sale)
+          and sales.row(number) == Sale { ..sale, status: if is_paid { :paid } else { :unpaid } }
+      } else {
+        sales.row(number) == (old sales).row(number)
+      }
+    }
+  }
+
   for number in numbers {
     sale = sales.get(number) else fail Refusal.missing
     if sale.status is :canceled { fail Refusal.canceled }

@@ -11,7 +11,11 @@ import ./terms { Name }
 
 // Whether these differ only in the claims that they've taken, and in their keys.
 spec fn look_alike(a: Auction, b: Auction) -> Bool {
-  a.timing == b.timing and a.rack == b.rack and a.is_running == b.is_running and a.ticks == b.ticks
+  a.timing == b.timing
+    and a.rack == b.rack
+    and a.is_running == b.is_running
+    and a.ticks == b.ticks
+    and a.has_put_back == b.has_put_back
 }
 
 pub proof fn claims_are_not_on_the_board(a: Auction, b: Auction) {
@@ -59,6 +63,13 @@ pub fn claims_change_no_showing(edit a: Auction, edit b: Auction, tick: Int, now
 
   a.mark_shown(tick, now)
   b.mark_shown(tick, now)
+}
+
+pub fn claims_change_no_putting_back(edit a: Auction, edit b: Auction, names: [Name]) {
+  claim if look_alike(old a, old b) { look_alike(a, b) }
+
+  a.put_back(names)
+  b.put_back(names)
 }
 
 fn reply_to_command(edit auction: Auction, command: SellerCommand) -> Refusal? {

@@ -73,9 +73,11 @@ pub State is saved_state.Stored {
   }
 }
 
-// The sales are numbered from 1 with no gaps, and the saved rack and the screen are up to date.
+// The sales and the cancellations are numbered from 1 with no gaps, and the saved rack and the
+// screen are up to date.
 pub spec fn State.is_valid(self) -> Bool {
   are_numbered(@sales)
+    and are_numbered(@cancellations)
     and if @auctions.row(only_row) is some(auction) {
       auction.rack == @rack
         and @screens.row(only_row) is some(screen)
@@ -213,6 +215,30 @@ pub fn State.mark_sales(edit self, numbers: [Int], is_paid: Bool) {
 }
 
 pub fn State.cancel_sale(edit self, number: Int) {
+  // Any sale that isn't paid ends up canceled, and no other is touched.
+  spec found = (old @sales).row(number)
+  claim succeeds == (found is some(sale) and sale.status is not :paid)
+  claim if succeeds {
+    found is some(sale) and @sales.row(number) == Sale { ..sale, status: :canceled }
+  }
+
+  claim every other: Int {
+    other == number or @sales.row(other) == (old @sales).row(other)
+  }
+
+  // Its garments come back in the same change, and watchers will be told. That only happens the
+  // first time, and only if its rack is still up.
+  claim if (old self).is_valid() {
+    if found is some(sale) and sale.status is :unpaid and sale.rack == old @rack.number {
+      @rack.is_restocked_from(old @rack, sale.garments)
+        and @cancellations.size() == old @cancellations.size() + 1
+        and @cancellations.row(@cancellations.size())
+          == Cancellation { sale: number, last_sale: @sales.size() }
+    } else {
+      identical(self, State { ..old self, sales: @sales })
+    }
+  }
+
   sale = @sales.get(number) else fail Refusal.missing
   match sale.status {
     :paid => fail Refusal.paid

@@ -16,7 +16,9 @@ pub fn Watcher.new(state: State) -> Watcher {
 
 pub fn Watcher.is_behind(self, state: State) -> Bool {
   claim if state.sales.row(@last_sale + 1) is not none { result }
-  claim if state.cancellations.row(@last_cancellation + 1) is not none { result }
+  claim every number: Int {
+    if number == @last_cancellation + 1 and state.cancellations.row(number) is not none { result }
+  }
 
   state.sales.has(@last_sale + 1)
     or state.cancellations.has(@last_cancellation + 1)
@@ -73,6 +75,9 @@ fn sales_after(sales: Sales, last: Int) -> List<(Int, Sale)> {
 fn cancellations_after(cancellations: Cancellations, last: Int) -> List<Cancellation> {
   claim every at, cancellation in result { cancellations.row(last + 1 + at) == cancellation }
   claim cancellations.row(last + 1 + result.size) is none
+  claim if are_numbered(cancellations) and last >= 0 {
+    result.size == max(cancellations.size() - last, 0)
+  }
 
   var later = List<Cancellation>()
   while cancellations.get(last + 1 + later.size) is some(cancellation) { later.push(cancellation) }

@@ -67,6 +67,7 @@ pub spec fn Rack.differs_only_in_floors(self, other: Rack) -> Bool {
     and every at in 0..@garments.size {
       @garments[at].name == other.garments[at].name
         and @garments[at].price == other.garments[at].price
+        and @garments[at].starting_price() == other.garments[at].starting_price()
         and @garments[at].drop == other.garments[at].drop
     }
 }
