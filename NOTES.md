@@ -47,7 +47,7 @@ None.
 - A connection that has sent no request yet has no place, and gets `BYE full` if a full server needs its room.
 - A connection keeps its place until its claims have been answered, even if its client hangs up first.
 - A client that isn't watching is disconnected after five silent minutes.
-- A sale that was saved before payments were recorded begins unpaid. If it's canceled, each of its garments starts again from the price that was saved for it then, which may be as low as its floor.
+- A garment that was hung up before there were payments starts again, whenever it's put back, from the price that the older server last saved for it. That price went on falling after the garment was sold, so it may be the floor.
 - A sale at a price of 0 is unpaid until it's marked, so its buyer is listed by `OWED`.
 - A sale number that's too large for 63 bits, or a name in `BILL` that no buyer could have, gives `ERR bad`. A malformed request gives that whoever sends it.
 - While ticks are out, a canceled sale's garments count as unsold at once, though no board shows them yet. So they can go in a new bundle, and the sale doesn't stop if everything else sells.

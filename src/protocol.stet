@@ -89,6 +89,7 @@ fn parse_garment(arguments: [Str]) -> Garment {
     arguments.size == 4
       and result.name == arguments[0]
       and arguments[1].parse_digits(10) == result.price
+      and result.starting_price() == result.price
       and arguments[2].parse_digits(10) == result.floor
       and arguments[3].parse_digits(10) == result.drop
   }

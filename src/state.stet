@@ -211,6 +211,9 @@ fn record(edit sales: Sales, winners: [Bid], rack: Rack) {
 }
 
 pub fn State.mark_sales(edit self, numbers: [Int], is_paid: Bool) {
+  claim mark(_, numbers, is_paid) called
+  claim identical(self, State { ..old self, sales: @sales })
+
   mark(edit @sales, numbers, is_paid)
 }
 

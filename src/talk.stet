@@ -13,7 +13,7 @@ import ./places { Place }
 import ./protocol { max_line_size }
 import ./refusal { Refusal }
 import ./replies { Message, Replies, Reply }
-import ./state { database }
+import ./state { State, database }
 import ./watcher { Watcher }
 
 pub const options: listener.Options = listener.Options {
@@ -239,10 +239,14 @@ fn manage(command: SellerCommand) {
 }
 
 fn mark_sales(numbers: [Int], is_paid: Bool) {
+  claim before State.mark_sales(_, given, paid) { given == numbers and paid == is_paid }
+
   database.change(rules.no_caller(), (state, _) => state.mark_sales(numbers, is_paid))
 }
 
 fn cancel_sale(number: Int) {
+  claim before State.cancel_sale(_, given) { given == number }
+
   database.change(rules.no_caller(), (state, _) => state.cancel_sale(number))
 }
 
