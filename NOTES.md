@@ -22,6 +22,8 @@ None.
 16. Only an unpaid sale can be canceled, and it stays canceled.
 17. Only the seller and its buyer are shown whether a sale that isn't canceled has been paid.
 18. Every watcher gets this rack's `SOLD` and `CANCELED` lines once each, in the order that they happened, and a `CANCELED` line before any board that offers its garments again.
+19. Every line of `CLAIMS` is a claim that this buyer made in this round, just as they quoted it, and the list is the same on all of their connections.
+20. Asking for `CLAIMS` changes nothing: not who wins, what they pay or when the ticks come.
 
 ## Other rules
 - A claim is a promise to pay, so a buyer needs a token from the seller. The server records who owes what, and takes no payment.
@@ -30,6 +32,8 @@ None.
 - The time of a reply gives a little away, though not who claimed or what. A claim's takes about 10 microseconds longer when 64 offers have been claimed, and a round with many claimed bundles takes up to a second longer to settle.
 - Buyers who quote the same price for the same garments draw lots.
 - A claim can't be taken back. If a buyer claims the same garments at two prices, the higher one stands.
+- `CLAIMS` lists a claim even if a rival has beaten it, since leaving it out would break rule 8.
+- `CLAIMS` goes by garments and not by offers. If two offers hold the same garments and a buyer claims both, only the higher is listed, or the first at one price.
 - A buyer may claim any number of offers, even overlapping ones, and may win any that are compatible.
 - If different choices of winners would bring in the same, the one with the largest bundle wins. After that it goes by position on the rack.
 - The seller chooses whether each bundle is repriced or withdrawn, with `BUNDLE` or `SET`.
@@ -41,6 +45,7 @@ None.
 - Tick numbers and sale numbers are never used again, even on a new rack or after a restart.
 - After a pause, the ticks that are already out can be quoted until they expire, and their claims are settled.
 - A claim's reply waits for any save that's under way. Up to 512 claims can wait on one connection, or fewer with other requests among them. Any more are judged as if they arrived once those were answered.
+- `CLAIMS` waits for the claims of that buyer's that the server has already read, on any connection, even one that has dropped. It gives the list as it is when the reply is sent, so it may also take in claims that were sent just after it.
 - A watcher who reads slowly may skip boards, but never a sale or a cancellation. They still get those of a rack that was cleared while they were behind.
 - While the disk is full, prices hold and nothing is announced. The round is settled once there's room.
 - When many connections are ended within 8 seconds (more than a sixth of all that the server can hold), the rest are closed straight after their last reply. A client that's still sending may then be reset.
