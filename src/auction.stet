@@ -158,8 +158,9 @@ pub spec fn is_matched(bids: [Bid], garments: GarmentSet, price: Int, draw: u64)
   }
 }
 
-// Enters a buyer's claim in this round. Repeating one changes nothing.
-pub fn Auction.place_bid(edit self, buyer: Name, quote: Quote, now: MonotonicTime) {
+// Enters a buyer's claim in this round, and returns the garments that it's for. Repeating one
+// changes nothing.
+pub fn Auction.place_bid(edit self, buyer: Name, quote: Quote, now: MonotonicTime) -> GarmentSet {
   // A claim is taken exactly when it quotes what's on offer.
   claim every garments: GarmentSet {
     if (old self).is_on_offer(quote, garments, now) { succeeds }
@@ -198,9 +199,14 @@ pub fn Auction.place_bid(edit self, buyer: Name, quote: Quote, now: MonotonicTim
   Quote { tick, offer, price } = quote
   bid = Bid { buyer, tick, offer, garments, price, draw: @draw(buyer, garments) }
   @earliest_quoted = min(@earliest_quoted else tick, tick)
-  at = @bids.find_where(rival => rival.garments == garments) else return @bids.push(bid)
+  at = @bids.find_where(rival => rival.garments == garments) else {
+    @bids.push(bid)
+    return garments
+  }
+
   rival = @bids[at]
   if price > rival.price or (price == rival.price and bid.draw > rival.draw) { @bids[at] = bid }
+  garments
 }
 
 fn Auction.garments_quoted(self, quote: Quote, now: MonotonicTime) -> GarmentSet {

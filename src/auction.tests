@@ -20,7 +20,7 @@ fn started_auction(key: u8 = 0) -> Auction {
 }
 
 fn Auction.bid(edit self, ms: Int, buyer: Name, tick: Int, offer: Name, price: Price) {
-  @place_bid(buyer, Quote { tick, offer, price }, at(ms))
+  _ = @place_bid(buyer, Quote { tick, offer, price }, at(ms))
 }
 
 // Advances at each due time up to `ms`, as the auctioneer does, and describes the sales.

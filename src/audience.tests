@@ -123,7 +123,7 @@ fn play(pace: Pace, wishes: [(Wish, Delay)]) -> List<Text> {
     }
 
     for sent in on_the_way.filter(sent => sent.arrival == tenths) {
-      auction.place_bid(
+      _ = auction.place_bid(
         sent.buyer,
         Quote { tick: sent.tick, offer: sent.item.offer, price: sent.item.price },
         now,

@@ -1,5 +1,6 @@
 // Words what the server tells the audience. A floor is never shown.
-import ./auction { Auction }
+import ./auction { Auction, Quote }
+import ./promises { Promise, Promises, standing }
 import ./rack { Offer, Rack }
 import ./sales { Cancellation, Sale, Sales, all_debts, debt_of, unpaid_after }
 import ./terms { Name }
@@ -46,6 +47,16 @@ pub fn bill_page(sales: Sales, buyer: Name, after: Int) -> Text {
   rows = unpaid_after(sales, buyer, after, page_size)
   "OK {rows.size} {debt_of(sales, buyer).total}\n"
     + rows.map(((number, sale)) => sale_line("DUE", number, sale)).join("")
+}
+
+pub fn claims(promises: Promises, buyer: Name, rack: Rack) -> Text {
+  lines = standing(promises, buyer).map(promise => claimed_line(promise, rack))
+  "OK {lines.size}\n" + lines.join("")
+}
+
+fn claimed_line(promise: Promise, rack: Rack) -> Text {
+  Quote { tick, offer, price } = promise.quote
+  "CLAIMED {tick} {offer} {price} {rack.names_of(promise.garments).join(" ")}\n"
 }
 
 fn sale_line(word: Str, number: Int, sale: Sale) -> Text {

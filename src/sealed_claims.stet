@@ -29,7 +29,7 @@ pub fn reply_to_claim(
   quote: Quote,
   now: MonotonicTime,
 ) -> Refusal? {
-  auction.place_bid(buyer, quote, now) catch refusal { return refusal }
+  _ = auction.place_bid(buyer, quote, now) catch refusal { return refusal }
   none
 }
 

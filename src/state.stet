@@ -5,6 +5,7 @@ import ./auction { Auction, DrawKey, Timing }
 import ./entry { Entry, Outcome }
 import ./garment_set { GarmentSet }
 import ./messages
+import ./promises { Promise, Promises, keep }
 import ./rack { Rack }
 import ./refusal { Refusal }
 import ./sales { Cancellation, Cancellations, Sale, Sales, are_numbered, mark }
@@ -20,10 +21,11 @@ pub data Screen { version: Int, board: Text }
 // The auction isn't saved, apart from a copy of its rack. So after a restart the sale is paused,
 // every earlier tick has expired, and the claims that weren't settled are void.
 pub type State {
-  rack: Rack = Rack(),
+  pub readonly rack: Rack = Rack(),
   pub readonly sales: Sales = store.Table(),
   pub readonly cancellations: Cancellations = store.Table(),
   auctions: store.Table<Int, Auction, store.Unsaved> = store.Table(),
+  pub readonly promises: Promises = store.Table(),
   screens: store.Table<Int, Screen, store.Unsaved> = store.Table(),
 }
 
@@ -119,7 +121,8 @@ pub fn State.cancellations_before_this_rack(self) -> Int {
   0
 }
 
-// A claim changes nothing that's saved or shown, so it's sealed until its round is settled.
+// A claim changes nothing that's saved or shown to others, so it's sealed until its round is
+// settled.
 pub fn State.place_bids(edit self, entries: [Entry]) -> List<Outcome> {
   claim before Auction.place_bid(_, buyer, quote, time) {
     any entry in entries {
@@ -131,7 +134,7 @@ pub fn State.place_bids(edit self, entries: [Entry]) -> List<Outcome> {
   claim result.size == entries.size
     and every at, entry in entries { is_judged(entry, result[at], @auction()) }
 
-  claim identical(self, State { ..old self, auctions: @auctions })
+  claim identical(self, State { ..old self, auctions: @auctions, promises: @promises })
   claim if (old self).is_valid() { @is_valid() }
 
   var auction = @auction(), outcomes = List<Outcome>()
@@ -139,7 +142,7 @@ pub fn State.place_bids(edit self, entries: [Entry]) -> List<Outcome> {
     invariant outcomes.size == count
       and every at in 0..count { is_judged(entries[at], outcomes[at], auction) }
 
-    outcomes.push(place_bid(edit auction, entry))
+    outcomes.push(place_bid(edit auction, edit @promises, entry))
   }
 
   @auctions.put(only_row, auction)
@@ -161,11 +164,12 @@ spec fn is_judged(entry: Entry, outcome: Outcome, auction: Auction) -> Bool {
   }
 }
 
-fn place_bid(edit auction: Auction, entry: Entry) -> Outcome {
-  auction.place_bid(entry.buyer, entry.quote, entry.arrived_at) catch refusal {
+fn place_bid(edit auction: Auction, edit promises: Promises, entry: Entry) -> Outcome {
+  garments = auction.place_bid(entry.buyer, entry.quote, entry.arrived_at) catch refusal {
     return :refused(refusal)
   }
 
+  keep(edit promises, entry.buyer, Promise { quote: entry.quote, garments })
   :taken
 }
 
@@ -200,6 +204,7 @@ pub fn State.advance(edit self, now: MonotonicTime) {
 
   var auction = @auction()
   winners = auction.advance(now)
+  if auction.bids.is_empty() { @promises.clear() }  // The round is settled, or had no claims.
   @put_auction(auction)
   record(edit @sales, winners, @rack)
 }
