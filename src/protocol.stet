@@ -17,6 +17,7 @@ pub type Request =
   | mark_sales(numbers: List<Int>, is_paid: Bool)
   | cancel_sale(number: Int)
   | buy(Quote)
+  | list_claims
   | manage(SellerCommand)
 
 pub fn parse(line: [u8]) -> Request fails Refusal {
@@ -34,6 +35,7 @@ pub fn parse(line: [u8]) -> Request fails Refusal {
     "UNPAID" => :mark_sales(parse_numbers(arguments), false)
     "CANCEL" => :cancel_sale(parse_number(only_word(arguments)))
     "CLAIM" => :buy(parse_quote(arguments))
+    "CLAIMS" => without_arguments(:list_claims, arguments)
     "GARMENT" => :manage(:add_garment(parse_garment(arguments)))
     "BUNDLE" => :manage(:add_bundle(parse_bundle(:repriced, arguments)))
     "SET" => :manage(:add_bundle(parse_bundle(:withdrawn, arguments)))

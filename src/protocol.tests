@@ -16,6 +16,7 @@ test "a malformed argument is refused" {
     "CLAIM 1 coat",
     "CLAIM -1 coat 50",
     "CLAIM 1 coat 64000000000001",
+    "CLAIMS 1",
     "OWED ann",
     "BILL ann",
     "BILL Ann 0",

@@ -2,7 +2,10 @@
 // wait for the store, and so do those behind it.
 import server/listener
 import ./inbox { Ticket, claims_answered }
+import ./messages
 import ./refusal { Refusal }
+import ./state { database }
+import ./terms { Name }
 
 // What one connection's replies may hold in memory. That's 512 claims, or six for every offer.
 const max_size = 64 << 10
@@ -19,16 +22,28 @@ pub fn refusal(reason: Refusal) -> Message {
   Message { text: "ERR {reason.name}\n", is_last: reason.ends_connection() }
 }
 
-pub type Reply = ready(Message) | awaited(Ticket)
+// A list of claims is only worded when its turn comes. So it takes in the claims before it, and
+// takes no more room in the queue than they do.
+pub type Reply = ready(Message) | awaited(Ticket) | claims_of(Name)
 
-// Returns none for a claim that's still waiting.
-fn Reply.message(self) -> Message? {
+fn Reply.can_send(self) -> Bool {
+  match self {
+    :ready(_) | :claims_of(_) => true
+    :awaited(ticket) => ticket.outcome() is not none
+  }
+}
+
+fn Reply.message(self) -> Message {
   match self {
     :ready(message) => message
-    :awaited(ticket) => match try ticket.outcome() {
+    :awaited(ticket) => match ticket.outcome() else panic("can_send comes first") {
       :taken => ok
       :refused(reason) => refusal(reason)
       :store_failed => down
+    }
+    :claims_of(buyer) => {
+      state = database.state()
+      Message { text: messages.claims(state.promises, buyer, state.rack) }
     }
   }
 }
@@ -49,7 +64,7 @@ pub fn Replies.is_empty(self) -> Bool { @queue.is_empty() }
 
 pub fn Replies.is_full(self) -> Bool { @size >= max_size }
 
-pub fn Replies.can_send(self) -> Bool { @queue.first()?.message() is not none }
+pub fn Replies.can_send(self) -> Bool { @queue.first() is some(reply) and reply.can_send() }
 
 pub fn Replies.push(edit self, take reply: Reply) {
   if reply is :ready(message) and message.is_last { @is_ending = true }
@@ -59,7 +74,8 @@ pub fn Replies.push(edit self, take reply: Reply) {
 
 // Sends the replies up to the first that has to wait.
 pub fn Replies.send_ready(edit self, edit connection: listener.Connection) {
-  while @queue.first() is some(reply) and reply.message() is some(message) {
+  while @queue.first() is some(reply) and reply.can_send() {
+    message = reply.message()
     @size -= reply.size()
     _ = @queue.pop_front()
     if message.is_last { @is_ending = true }

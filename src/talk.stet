@@ -221,6 +221,10 @@ fn Session.respond(
       :buyer(name) = @role() else fail Refusal.denied
       return :awaited(Inbox.add(Entry(name, quote, Clock.monotonic())))
     }
+    :list_claims => {
+      :buyer(name) = @role() else fail Refusal.denied
+      return :claims_of(name)
+    }
     :manage(command) => {
       if @role() is not :seller { fail Refusal.denied }
       manage(command)
