@@ -4,28 +4,44 @@ import tasks
 import server/rules
 import ./entry { Entry, Outcome }
 import ./state { database }
+import ./terms { Name }
 
 const max_batch_size = 1_000  // Nothing else runs while a batch is entered.
 
 const claim_added = tasks.Notify.new()
 pub const claims_answered = tasks.Notify.new()
 
-pub shared port Inbox = Claims { add, oldest, answer_oldest, has_any_before, outcome, forget }
+pub shared port Inbox = Claims {
+  add,
+  oldest,
+  answer_oldest,
+  has_any_before,
+  outcome,
+  forget,
+  newest_from,
+  is_answered,
+}
 
 // Claims are numbered in the order that they arrive.
 pub type Claims {
   waiting: Deque<Entry> = Deque(),  // A claim stays here until it's answered.
   answered_count: Int = 0,
   outcomes: Map<Int, Outcome?> = Map(),  // There's a key for each ticket that's still held.
+  newest: Map<Name, Int> = Map(),        // The number of each buyer's last claim.
 }
 
 // Gets a claim's outcome. The claim is entered even if its ticket is dropped.
 pub unique type Ticket { number: Int } cleanup Inbox.forget(number)
 
+// A buyer's request for their claims. It waits for those that had arrived on any connection, such
+// as one that has just dropped. Waiting for a rival's too would show that there was one.
+pub type Lookup { pub readonly buyer: Name, last_claim: Int? }
+
 pub fn Claims.new() -> Claims { Claims {} }
 
 fn Claims.add(edit self, take entry: Entry) -> Ticket {
   number = @answered_count + @waiting.size
+  @newest[entry.buyer] = number
   @waiting.push_back(entry)
   @outcomes[number] = none
   claim_added.wake_all()
@@ -54,8 +70,19 @@ fn Claims.outcome(self, number: Int) -> Outcome? { try @outcomes.get(number) }
 
 fn Claims.forget(edit self, number: Int) { @outcomes.swap_remove(number) }
 
+fn Claims.newest_from(self, buyer: Name) -> Int? { @newest.get(buyer) }
+
+fn Claims.is_answered(self, number: Int) -> Bool { number < @answered_count }
+
 // Returns none while the claim is waiting.
 pub fn Ticket.outcome(self) -> Outcome? { Inbox.outcome(@number) }
+
+pub fn Lookup.new(buyer: Name) -> Lookup { Lookup { buyer, last_claim: Inbox.newest_from(buyer) } }
+
+pub fn Lookup.is_ready(self) -> Bool {
+  number = @last_claim else return true
+  Inbox.is_answered(number)
+}
 
 // Waits until every claim that arrived before this time has been answered. Returns false if it's
 // canceled first.

@@ -825,6 +825,19 @@ test "a list of claims is for whoever was signed in when it was asked for" {
   })
 }
 
+test "a buyer who reconnects is told of a claim that was waiting for the disk, and a rival isn't" {
+  with_server(() => {
+    start_winter_sale()
+    set_disk_fault(:slow(2s))
+    wait(1100ms)  // Tick 2 is being saved.
+    _ = write_bytes("ann", "CLAIM 1 coat 5000\n", 1ms)
+    reconnect("ann")
+    expect write_bytes("ann", "CLAIMS\n", 100ms).bytes() == ""
+    expect write_bytes("bo", "CLAIMS\n", 100ms).bytes() == "OK 0\n"
+    expect receive_until("ann", "\n") == "OK 1\nCLAIMED 1 coat 5000 coat\n"
+  })
+}
+
 // ## Tokens
 
 // The server must exit as for a bad setting. This returns what it printed.

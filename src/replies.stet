@@ -1,11 +1,10 @@
 // The replies that one connection is owed, in the order of its requests. A claim's reply has to
 // wait for the store, and so do those behind it.
 import server/listener
-import ./inbox { Ticket, claims_answered }
+import ./inbox { Lookup, Ticket, claims_answered }
 import ./messages
 import ./refusal { Refusal }
 import ./state { database }
-import ./terms { Name }
 
 // What one connection's replies may hold in memory. That's 512 claims, or six for every offer.
 const max_size = 64 << 10
@@ -24,12 +23,13 @@ pub fn refusal(reason: Refusal) -> Message {
 
 // A list of claims is only worded when its turn comes. So it takes in the claims before it, and
 // takes no more room in the queue than they do.
-pub type Reply = ready(Message) | awaited(Ticket) | claims_of(Name)
+pub type Reply = ready(Message) | awaited(Ticket) | claim_list(Lookup)
 
 fn Reply.can_send(self) -> Bool {
   match self {
-    :ready(_) | :claims_of(_) => true
+    :ready(_) => true
     :awaited(ticket) => ticket.outcome() is not none
+    :claim_list(lookup) => lookup.is_ready()
   }
 }
 
@@ -41,9 +41,9 @@ fn Reply.message(self) -> Message {
       :refused(reason) => refusal(reason)
       :store_failed => down
     }
-    :claims_of(buyer) => {
+    :claim_list(lookup) => {
       state = database.state()
-      Message { text: messages.claims(state.promises, buyer, state.rack) }
+      Message { text: messages.claims(state.promises, lookup.buyer, state.rack) }
     }
   }
 }

@@ -7,7 +7,7 @@ import server/rules
 import ./access { Role, Tokens }
 import ./commands { SellerCommand }
 import ./entry { Entry }
-import ./inbox { Inbox }
+import ./inbox { Inbox, Lookup }
 import ./messages
 import ./places { Place }
 import ./protocol { max_line_size }
@@ -223,7 +223,7 @@ fn Session.respond(
     }
     :list_claims => {
       :buyer(name) = @role() else fail Refusal.denied
-      return :claims_of(name)
+      return :claim_list(Lookup(name))
     }
     :manage(command) => {
       if @role() is not :seller { fail Refusal.denied }
