@@ -838,6 +838,60 @@ test "a buyer who reconnects is told of a claim that was waiting for the disk, a
   })
 }
 
+test "asking for claims on a slow disk doesn't make the next claim late" {
+  with_server(() => {
+    start_winter_sale()
+    set_disk_fault(:slow(1s))
+    wait(1100ms)
+    asks = "CLAIM 1 coat 5000\n" + "CLAIMS\n".repeat(510) + "CLAIM 1 hat 1000\n"
+    _ = write_bytes("ann", asks, 1ms)
+
+    // The hat was claimed after the asking, so it's in just the lists that follow its entry.
+    replies = receive_until("ann", "\nOK\n")
+    one = "OK 1\nCLAIMED 1 coat 5000 coat\n"
+    both = "OK 2\nCLAIMED 1 coat 5000 coat\nCLAIMED 1 hat 1000 hat\n"
+    early_count = replies.count(one)
+    expect replies == "OK\n{one.repeat(early_count)}{both.repeat(510 - early_count)}OK\n"
+    wait(5s)
+    expect send("ann", "SALES 0") == "OK 2\nSALE 1 ann 1 coat 5000 coat\nSALE 2 ann 1 hat 1000 hat"
+  })
+}
+
+test "while a round can't be saved, its claims stay listed" {
+  with_server(() => {
+    start_winter_sale()
+    expect send("ann", "CLAIM 1 coat 5000") == "OK"
+    set_disk_fault(each(:full, :error))
+    wait(10s)
+    expect send("ann", "CLAIMS") == "OK 1\nCLAIMED 1 coat 5000 coat"
+    set_disk_fault(:ok)
+    wait(5s)
+    expect send("ann", "CLAIMS\nBILL ann 0") == "OK 0\nOK 1 5000\nDUE 1 ann 1 coat 5000 coat"
+  })
+}
+
+test "buyers who claim and ask at once each get their own list, on all of their connections" {
+  with_server(() => {
+    start_winter_sale()
+    expect send("tablet", as_buyer("ann")) == "OK"
+    coat = "CLAIMED 1 coat 5000 coat"
+    hat = "CLAIMED 1 hat 1000 hat"
+    both = "OK 2\n{coat}\n{hat}"
+    claims = [("ann", "coat 5000"), ("tablet", "hat 1000"), ("bo", "coat 5000")]
+    replies = simulate(
+      only: [],
+      () => tasks.map(claims, ((name, quote)) => send(name, "CLAIM 1 {quote}\nCLAIMS")),
+    )
+
+    // Whichever of Ann's connections was second has to be told of both claims.
+    expect replies[0] == "OK\n{both}" or replies[..2] == ["OK\nOK 1\n{coat}", "OK\n{both}"]
+    expect replies[1] == "OK\n{both}" or replies[..2] == ["OK\n{both}", "OK\nOK 1\n{hat}"]
+    expect replies[2] == "OK\nOK 1\n{coat}"
+    for name in ["ann", "tablet"] { expect send(name, "CLAIMS") == both }
+    expect send("cy", "CLAIMS") == "OK 0"
+  })
+}
+
 // ## Tokens
 
 // The server must exit as for a bad setting. This returns what it printed.
@@ -1122,6 +1176,28 @@ test "a rival can't tell what was claimed, or how often, until the round is sett
     seen = seen_by_bo("one", winter_rack, "CLAIM 1 hat 1000", probes, 2500ms)
     expect seen.size == 5 and seen[4] == "OK\nOK\nERR expired\nERR unissued\nOK 0"
     expect seen_by_bo("many", winter_rack, many, probes, 2500ms) == seen
+  })
+}
+
+test "a buyer's list of claims doesn't show that a rival has beaten or tied one" {
+  asks = "CLAIM 1 hat 1000\nCLAIM 2 coat 4500\nCLAIMS"
+  with_server(() => {
+    seen = seen_by_bo("apart", winter_rack, "CLAIM 1 scarf 2000", asks, 2500ms)
+    expect seen[4].ends_with("OK 2\nCLAIMED 2 coat 4500 coat\nCLAIMED 1 hat 1000 hat")
+    rivals = "CLAIM 1 coat 5000\nCLAIM 1 hat 1000"
+    expect seen_by_bo("beaten", winter_rack, rivals, asks, 2500ms) == seen
+  })
+}
+
+test "asking for claims changes no tick and no sale" {
+  with_server(() => {
+    claims = "CLAIM 1 hat 1000\nCLAIM 2 coat 4500"
+    quiet = seen_by_bo("quiet", winter_rack, "CLAIM 1 coat 5000", claims, 5s)
+    asking = seen_by_bo("asking", winter_rack, "CLAIM 1 coat 5000\nCLAIMS", "{claims}\nCLAIMS", 5s)
+    expect sold_lines(quiet.join("\n"))
+      == ["SOLD 1 ann 1 coat 5000 coat", "SOLD 2 bo 1 hat 1000 hat"]
+    expect asking[0] == quiet[0] and asking.size == quiet.size
+    for at in 1..quiet.size { expect asking[at].starts_with("{quiet[at]}\nOK ") }
   })
 }
 

@@ -52,6 +52,17 @@ fn start_server(port: net.Port) -> exec.Child {
   server
 }
 
+// Asks for the list without waiting for the claims' replies.
+fn claim_and_look_up(buyer: net.Conn, claims: [Text]) {
+  text = exchange(buyer, claims + ["CLAIMS"], "CLAIMED 1 {garment(9)} 1000 {garment(9)}\n")
+  head = "OK\n".repeat(claims.size) + "OK {claims.size}\n"
+  lines = (text.strip_prefix(head) else panic("the list has the wrong size")).lines()
+  if lines.size != claims.size { panic("the list has the wrong size") }
+  for at, sent in claims.sorted() {
+    if not lines[at].starts_with("{sent.replace("CLAIM", "CLAIMED")} ") { panic("a claim is lost") }
+  }
+}
+
 // Marks every sale with the longest line that's allowed, and then puts the whole rack back.
 fn settle_up(seller: net.Conn, watcher: net.Conn, sale_count: Int) {
   run_commands(seller, ["SELLER {seller_token}"])
@@ -92,7 +103,7 @@ fn main() {
 
   run_commands(seller, ["START"])
   _ = exchange(watchers[0], [], "TICK 1 84\n")
-  run_commands(buyer, claims)
+  claim_and_look_up(buyer, claims)
   sales = sold_lines(exchange(watchers[0], [], "PAUSED 0\n"))
   if sales.size != 10 + 34 or sales.count(line => line.contains(" 3000 ")) != 10 {
     panic("the wrong claims won")
