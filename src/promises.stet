@@ -10,23 +10,24 @@ import ./terms { Name }
 
 pub data Promise { quote: Quote, garments: GarmentSet }
 
-// There's a row for each buyer who has claimed.
-pub type Promises = store.Table<Text, List<Promise>, store.Unsaved>
+// There's a row for each buyer who has claimed. It's frozen so that reading it copies nothing.
+pub type Promises = store.Table<Text, Frozen<List<Promise>>, store.Unsaved>
+
+fn Promise.covers(self, other: Promise) -> Bool {
+  @garments == other.garments and @quote.price >= other.quote.price
+}
 
 // Adds a promise, unless the buyer has already promised as much for the same garments.
 pub fn keep(edit promises: Promises, buyer: Name, promise: Promise) {
-  var own = promises.get(buyer) else []
-  match own.find_where(earlier => earlier.garments == promise.garments) {
-    some(at) => if promise.quote.price > own[at].quote.price { own[at] = promise }
-    none => own.push(promise)
-  }
-
-  promises.put(buyer, own)
+  earlier = promises.get(buyer) else Frozen.of(List<Promise>())
+  if earlier.value.any(other => other.covers(promise)) { return }
+  var own = earlier.value.filter(other => other.garments != promise.garments)
+  own.push(promise)
+  promises.put(buyer, Frozen.of(own))
 }
 
 // Returns the buyer's promises, in byte order of the offers' names.
 pub fn standing(promises: Promises, buyer: Name) -> List<Promise> {
-  var own = promises.get(buyer) else []
-  own.sort_by(promise => promise.quote.offer)
-  own
+  own = promises.get(buyer) else return []
+  own.value.sorted_by(promise => promise.quote.offer)
 }
