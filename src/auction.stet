@@ -173,6 +173,7 @@ pub fn Auction.place_bid(edit self, buyer: Name, quote: Quote, now: MonotonicTim
     }
   }
 
+  claim if succeeds { (old self).is_on_offer(quote, result, now) }
   claim if fails { identical(self, old self) }
   claim if not 1 <= quote.tick <= old @rack.last_tick { fails }
 

@@ -77,7 +77,11 @@ fn Claims.is_answered(self, number: Int) -> Bool { number < @answered_count }
 // Returns none while the claim is waiting.
 pub fn Ticket.outcome(self) -> Outcome? { Inbox.outcome(@number) }
 
-pub fn Lookup.new(buyer: Name) -> Lookup { Lookup { buyer, last_claim: Inbox.newest_from(buyer) } }
+pub fn Lookup.new(buyer: Name) -> Lookup {
+  claim result.buyer == buyer
+
+  Lookup { buyer, last_claim: Inbox.newest_from(buyer) }
+}
 
 pub fn Lookup.is_ready(self) -> Bool {
   number = @last_claim else return true

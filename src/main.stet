@@ -14,8 +14,11 @@ import ./auction { Auction, Timing }
 import ./auctioneer
 import ./entry { Entry }
 import ./hidden_floors
-import ./inbox { Inbox }
+import ./inbox { Inbox, Lookup }
+import ./messages
 import ./places { Hall, Places }
+import ./promises
+import ./replies
 import ./sealed_claims
 import ./state { State, database }
 import ./talk
@@ -52,6 +55,11 @@ claim never uses State.mark_sales except [talk.mark_sales]
 claim never uses talk.cancel_sale except [talk.Session.respond]
 claim never uses State.cancel_sale except [talk.cancel_sale]
 claim never uses Auction.put_back except [State.cancel_sale]
+
+// Nor to a buyer's list of claims.
+claim never uses promises.keep except [State.place_bids]
+claim never uses Lookup.new except [talk.Session.respond]
+claim never uses messages.claims except [replies.Reply.message]
 
 // A watcher only moves on where its news is sent.
 claim never uses Watcher.catch_up except [talk.Session.next_line]

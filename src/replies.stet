@@ -1,6 +1,7 @@
 // The replies that one connection is owed, in the order of its requests. A claim's reply has to
 // wait for the store, and so do those behind it.
 import server/listener
+import server/saved_state
 import ./inbox { Lookup, Ticket, claims_answered }
 import ./messages
 import ./refusal { Refusal }
@@ -34,6 +35,12 @@ fn Reply.can_send(self) -> Bool {
 }
 
 fn Reply.message(self) -> Message {
+  claim before messages.claims(_, buyer, _) {
+    self is :claim_list(lookup) and lookup.buyer == buyer
+  }
+
+  claim never uses saved_state.Database.change
+
   match self {
     :ready(message) => message
     :awaited(ticket) => match ticket.outcome() else panic("can_send comes first") {

@@ -6,6 +6,8 @@
 import ./auction { Auction, Quote }
 import ./commands { SellerCommand }
 import ./messages
+import ./promises { Promises }
+import ./rack { Rack }
 import ./refusal { Refusal }
 import ./terms { Name }
 
@@ -21,6 +23,12 @@ spec fn look_alike(a: Auction, b: Auction) -> Bool {
 pub proof fn claims_are_not_on_the_board(a: Auction, b: Auction) {
   require look_alike(a, b)
   claim messages.board(a) == messages.board(b)
+}
+
+// A buyer's list is the same whatever is on the others'.
+pub proof fn rivals_change_no_list(a: Promises, b: Promises, buyer: Name, rack: Rack) {
+  require a.row(buyer) == b.row(buyer)
+  claim messages.claims(a, buyer, rack) == messages.claims(b, buyer, rack)
 }
 
 pub fn reply_to_claim(

@@ -5,10 +5,11 @@ import ./auction { Auction, DrawKey, Timing }
 import ./entry { Entry, Outcome }
 import ./garment_set { GarmentSet }
 import ./messages
-import ./promises { Promise, Promises, keep }
+import ./promises { Promise, Promises, are_honored, keep, made_by }
 import ./rack { Rack }
 import ./refusal { Refusal }
 import ./sales { Cancellation, Cancellations, Sale, Sales, are_numbered, mark }
+import ./terms { Name }
 import ./winners { Bid, garments_in }
 
 // The key of a table that has just one row.
@@ -134,6 +135,22 @@ pub fn State.place_bids(edit self, entries: [Entry]) -> List<Outcome> {
   claim result.size == entries.size
     and every at, entry in entries { is_judged(entry, result[at], @auction()) }
 
+  // A buyer's list only gains claims of theirs that were taken, just as they quoted them.
+  claim every buyer: Name {
+    every promise in made_by(@promises, buyer) {
+      made_by(old @promises, buyer).has(promise) or any at, entry in entries {
+        result[at] is :taken and entry.buyer == buyer and is_from(promise, entry, @auction())
+      }
+    }
+  }
+
+  // Each that's taken is on that list unless they've promised as much, whatever a rival has bid.
+  claim every at, entry in entries {
+    if result[at] is :taken { is_listed(entry, @promises, @auction()) }
+  }
+
+  claim are_honored(old @promises, @promises)
+
   claim identical(self, State { ..old self, auctions: @auctions, promises: @promises })
   claim if (old self).is_valid() { @is_valid() }
 
@@ -141,6 +158,11 @@ pub fn State.place_bids(edit self, entries: [Entry]) -> List<Outcome> {
   for count, entry in entries {
     invariant outcomes.size == count
       and every at in 0..count { is_judged(entries[at], outcomes[at], auction) }
+    invariant every at in 0..count {
+      if outcomes[at] is :taken { is_listed(entries[at], @promises, auction) }
+    }
+
+    invariant are_honored(old @promises, @promises)
 
     outcomes.push(place_bid(edit auction, edit @promises, entry))
   }
@@ -161,6 +183,19 @@ spec fn is_judged(entry: Entry, outcome: Outcome, auction: Auction) -> Bool {
       not auction.is_on_offer(entry.quote, garments, entry.arrived_at)
     }
     :store_failed => false
+  }
+}
+
+// Whether the promise has the claim's quote, and the garments that were on offer for it.
+spec fn is_from(promise: Promise, entry: Entry, auction: Auction) -> Bool {
+  promise.quote == entry.quote
+    and auction.is_on_offer(entry.quote, promise.garments, entry.arrived_at)
+}
+
+spec fn is_listed(entry: Entry, promises: Promises, auction: Auction) -> Bool {
+  any promise in made_by(promises, entry.buyer) {
+    auction.is_on_offer(entry.quote, promise.garments, entry.arrived_at)
+      and promise.quote.price >= entry.quote.price
   }
 }
 
@@ -201,6 +236,15 @@ pub fn State.advance(edit self, now: MonotonicTime) {
       and @rack.follows(old @rack)
       and if @sales.size() == old @sales.size() { @rack.sold == old @rack.sold }
   }
+
+  // The buyers' lists are emptied when the round is over, and not while it has a bid.
+  spec started = (old self).auction()
+  spec is_over = every tick in started.ticks { not started.is_live(tick, now) }
+  claim if is_over {
+    every buyer: Name { made_by(@promises, buyer).is_empty() }
+  }
+
+  claim if not is_over and not started.bids.is_empty() { identical(@promises, old @promises) }
 
   var auction = @auction()
   winners = auction.advance(now)
@@ -247,6 +291,8 @@ pub fn State.cancel_sale(edit self, number: Int) {
     }
   }
 
+  claim identical(@promises, old @promises)
+
   sale = @sales.get(number) else fail Refusal.missing
   match sale.status {
     :paid => fail Refusal.paid
@@ -264,6 +310,8 @@ pub fn State.cancel_sale(edit self, number: Int) {
 
 // Edits the auction in a way that sells nothing.
 pub fn State.update<E>(edit self, make_edit: fn(edit Auction) fails E) {
+  claim identical(@promises, old @promises)
+
   var auction = @auction()
   make_edit(edit auction)
   @put_auction(auction)

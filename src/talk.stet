@@ -4,6 +4,7 @@ import net
 import server/listener
 import server/rate
 import server/rules
+import server/saved_state
 import ./access { Role, Tokens }
 import ./commands { SellerCommand }
 import ./entry { Entry }
@@ -180,6 +181,12 @@ fn Session.respond(
   // A claim is entered as it was sent, in the name of whoever signed in, at the time it was read.
   claim before Entry.new(buyer, quote, now) {
     (old self).role() == :buyer(buyer) and request == :buy(quote) and Clock.monotonic returned now
+  }
+
+  // A buyer can only ask for their own claims, and asking enters nothing and changes nothing.
+  claim before Lookup.new(buyer) { (old self).role() == :buyer(buyer) }
+  claim if request is :list_claims {
+    Inbox.add never called and saved_state.Database.change never called
   }
 
   // Only signing in changes who a client is.
