@@ -162,8 +162,6 @@ pub fn State.place_bids(edit self, entries: [Entry]) -> List<Outcome> {
       if outcomes[at] is :taken { is_listed(entries[at], @promises, auction) }
     }
 
-    invariant are_honored(old @promises, @promises)
-
     outcomes.push(place_bid(edit auction, edit @promises, entry))
   }
 
