@@ -44,7 +44,7 @@ None.
 - Garments and bundles share one set of names, and a name can't be used again until the rack is cleared.
 - Tick numbers and sale numbers are never used again, even on a new rack or after a restart.
 - After a pause, the ticks that are already out can be quoted until they expire, and their claims are settled.
-- A claim's reply waits for any save that's under way. Up to 512 claims can wait on one connection, or fewer with other requests among them. Any more are judged as if they arrived once those were answered.
+- A claim's reply waits for any save that's under way. Up to 512 claims can wait on one connection, or fewer with other requests among them, such as `CLAIMS`. Any more are judged as if they arrived once those were answered.
 - `CLAIMS` waits for the claims of that buyer's that the server has already read, on any connection, even one that has dropped. It gives the list as it is when the reply is sent, so it may also take in claims that were sent just after it.
 - A watcher who reads slowly may skip boards, but never a sale or a cancellation. They still get those of a rack that was cleared while they were behind.
 - While the disk is full, prices hold and nothing is announced. The round is settled once there's room.
