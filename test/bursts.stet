@@ -1,0 +1,174 @@
+// Has a crowd send bursts of requests to the built server, just before a buyer claims with 0.4 s to
+// spare. A scene can't show this, since work takes no time there. It runs in an empty folder, with
+// the program's path in PROGRAM and a free port in PORT. It needs a limit of 20,000 open files.
+import clock
+import exec
+import net
+import settings
+import tasks
+
+const max_files = 20_000
+const crowd_size = 2_000
+const burst_size = 1_000
+
+const readme_rack: List<Text> = [
+  "GARMENT coat 5000 3000 500",
+  "GARMENT hat 1000 500 100",
+  "GARMENT scarf 2000 1000 100",
+  "BUNDLE winter 10 coat hat scarf",
+  "SET pair 5 coat hat",
+]
+
+fn token(name: Str) -> Text { "the-secret-token-of-{name}" }
+
+// The crowd's buyers are named by numbers.
+fn start_server(port: net.Port, buyer_count: Size) -> exec.Child {
+  program = Env.get("PROGRAM") else panic("PROGRAM isn't set")
+  folder = "data-{Random.below(1 << 60)}"
+  command = exec.any_program(program, ["--listen", "127.0.0.1:{port}", "--data", folder])
+  names = List.filled_by(buyer_count, i => "{i}") + ["ann", "bo"]
+  buyers = names.map(name => "{name}:{token(name)}").join(",")
+  :started(server) = exec.start(command, exec.Start {
+    output: :pipe,
+    limits: [exec.ResourceLimit { resource: :files, soft: max_files, hard: max_files }],
+    settings: [exec.any_env("SELLER_TOKEN", token("seller")), exec.any_env("BUYER_TOKENS", buyers)],
+  }) else panic("the server didn't start")
+
+  if Exec.stream(server, :output)?.next() is none { panic("the server didn't start") }
+  server
+}
+
+fn read_until(client: net.Conn, is_complete: fn(Str) -> Bool) -> Text {
+  var text = ""
+  while not is_complete(text) {
+    bytes = tasks.limit_waits(60s, () => client.next()) else panic("the connection was closed")
+    text.add(bytes.utf8_lossy())
+  }
+
+  text
+}
+
+fn expect_replies(client: net.Conn, expected: Str) {
+  text = read_until(client, text => text.size >= expected.size or not expected.starts_with(text))
+  if text != expected {
+    panic("expected {expected.first_bytes(60)}, got {text.first_bytes(60)}")
+  }
+}
+
+fn run_commands(client: net.Conn, lines: [Text]) {
+  client.add(lines.map(line => "{line}\n").join(""))
+  expect_replies(client, "OK\n".repeat(lines.size))
+}
+
+fn sign_in(port: net.Port, name: Str) -> net.Conn {
+  client = net.connect("127.0.0.1", port)
+  run_commands(client, ["{if name == "seller" { "SELLER" } else { "BUYER" }} {token(name)}"])
+  client
+}
+
+fn join_as_guest(port: net.Port) -> net.Conn {
+  client = net.connect("127.0.0.1", port)
+  client.add("OWED\n")
+  expect_replies(client, "ERR denied\n")
+  client
+}
+
+// The connections are shared out among that many buyers, or are all guests if there are none.
+fn gather_crowd(port: net.Port, buyer_count: Size) -> List<net.Conn> {
+  var crowd = List<net.Conn>()
+  for i in 0..crowd_size {
+    crowd.push(
+      if buyer_count == 0 { join_as_guest(port) } else { sign_in(port, "{i % buyer_count}") }
+    )
+  }
+
+  crowd
+}
+
+fn sleep_until(time: MonotonicTime) { _ = tasks.sleep(time - Clock.monotonic()) }
+
+// The crowd starts to send 0.45 s before the deadline, and Bo sends his lines 0.4 s before it, even
+// if this script is still writing the bursts.
+fn race(crowd: [net.Conn], burst: Str, bo: net.Conn, lines: [Text], deadline: MonotonicTime) {
+  sleep_until(deadline - 450ms)
+  _ = tasks.all(
+    () => for client in crowd {
+      client.add(burst)
+      _ = tasks.yield_now()
+    },
+    () => {
+      sleep_until(deadline - 400ms)
+      run_commands(bo, lines)
+    },
+  )
+}
+
+// Starts the sale, and returns when tick 1 expires. The seller watches from then on.
+fn start_sale(seller: net.Conn, rack: [Text]) -> MonotonicTime {
+  run_commands(seller, rack)
+  seller.add("WATCH\nSTART\n")
+  _ = read_until(seller, text => text.contains("TICK 1 "))
+  Clock.monotonic() + 1500ms
+}
+
+// Returns the sales of the round that's under way.
+fn wait_for_sales(seller: net.Conn) -> List<Text> {
+  news = read_until(seller, text => {
+    text.cut_text("SOLD").1 is some(rest) and (rest.contains("TICK") or rest.contains("PAUSED"))
+  })
+
+  news.lines().filter(line => line.starts_with("SOLD")).map(line => line)
+}
+
+fn check_higher_claim_wins(port: net.Port, buyer_count: Size, line: Str, replies: [Str]) {
+  server = start_server(port, buyer_count)
+  crowd = gather_crowd(port, buyer_count)
+  (seller, ann, bo) = (sign_in(port, "seller"), sign_in(port, "ann"), sign_in(port, "bo"))
+  deadline = start_sale(seller, readme_rack)
+  _ = read_until(seller, text => text.contains("TICK 2 "))
+  run_commands(ann, ["CLAIM 2 coat 4500"])
+  race(crowd, "{line}\n".repeat(burst_size), bo, ["CLAIM 1 coat 5000"], deadline)
+  if wait_for_sales(seller) != ["SOLD 1 bo 1 coat 5000 coat"] { panic("the wrong claim won") }
+  for client in crowd { expect_burst_replies(client, replies) }
+  _ = exec.stop(server, :kill, 10s)
+}
+
+// Every request must get one of these replies. They come in this order, as the sale moves on.
+fn expect_burst_replies(client: net.Conn, replies: [Str]) {
+  text = read_until(client, text => replies.sum(reply => text.count(reply)) >= burst_size)
+  if text != replies.map(reply => reply.repeat(text.count(reply))).join("")
+      or replies.sum(reply => text.count(reply)) != burst_size {
+    panic("a burst got the wrong replies: {text.first_bytes(60)}")
+  }
+}
+
+fn check_whole_rack_is_won(port: net.Port) {
+  server = start_server(port, 0)
+  crowd = gather_crowd(port, 0)
+  (seller, bo) = (sign_in(port, "seller"), sign_in(port, "bo"))
+  deadline = start_sale(seller, List.filled_by(64, i => "GARMENT g{i} 1000 500 100"))
+  race(
+    crowd,
+    "OWED\n".repeat(burst_size),
+    bo,
+    List.filled_by(64, i => "CLAIM 1 g{i} 1000"),
+    deadline,
+  )
+  _ = wait_for_sales(seller)
+  bo.add("BILL bo 0\n")
+  if not read_until(bo, text => text.has('\n')).starts_with("OK 64 64000\n") {
+    panic("Bo didn't win the whole rack")
+  }
+
+  for client in crowd { expect_burst_replies(client, ["ERR denied\n"]) }
+  _ = exec.stop(server, :kill, 10s)
+}
+
+fn main() {
+  port = settings.port("PORT") else panic("PORT isn't set")
+  check_higher_claim_wins(port, 0, "OWED", ["ERR denied\n"])
+  check_higher_claim_wins(port, 125, "CLAIMS", ["OK 0\n"])
+  check_higher_claim_wins(port, 125, "SALES 0", ["OK 0\n", "OK 1\nSALE 1 bo 1 coat 5000 coat\n"])
+  check_higher_claim_wins(port, 125, "CLAIM 1 hat 999", ["ERR price\n", "ERR expired\n"])
+  check_whole_rack_is_won(port)
+}
