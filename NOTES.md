@@ -24,6 +24,7 @@ None.
 18. Every watcher gets this rack's `SOLD` and `CANCELED` lines once each, in the order that they happened, and a `CANCELED` line before any board that offers its garments again.
 19. Every line of `CLAIMS` is a claim that this buyer made in this round, just as they quoted it, and the list is the same on all of their connections.
 20. Asking for `CLAIMS` changes nothing: not who wins, what they pay or when the ticks come.
+21. Nobody can make a rival's claim late by sending a burst of requests, within README.md's limit.
 
 ## Other rules
 - A claim is a promise to pay, so a buyer needs a token from the seller. The server records who owes what, and takes no payment.

@@ -4,6 +4,7 @@
 // A server for live clothing sales with falling prices. README.md describes its protocol.
 import cli
 import net
+import semaphore
 import system
 import tasks
 import server/listener
@@ -16,6 +17,7 @@ import ./entry { Entry }
 import ./hidden_floors
 import ./inbox { Inbox, Lookup }
 import ./messages
+import ./pace { Allowances, Line }
 import ./places { Hall, Places }
 import ./promises
 import ./replies
@@ -98,6 +100,8 @@ fn main() {
   hall = Hall(talk.options.effective_max_connections(), wanted_guests)
   with saved_state.Store = database.open_in(data, saved_state.Options {}),
       Inbox = inbox.Claims(),
+      Line = semaphore.Semaphore.new(1),
+      Allowances = pace.Ledger(),
       Places = take hall {
     timing = Timing { tick: options.tick, lag: options.lag }
     database.change(rules.no_caller(), (state, _) => state.set_up(timing, Random.bytes(32)))

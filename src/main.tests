@@ -1137,6 +1137,23 @@ test "a request is turned away exactly if it would go over a limit" (moves: [(Ca
   })
 }
 
+// ## Bursts
+
+// test/bursts.stet shows that these don't make a claim late.
+test "clients who send bursts at once each get every reply, in order" {
+  set_time_limit(120s)
+  with_server(() => {
+    start_winter_sale()
+    expect send("tablet", as_buyer("ann")) == "OK"
+    burst = "BILL ann 0\nBUYER\nOWED\n".repeat(100) + "HELLO\n"
+    bills = [("ann", "OK 0 0"), ("tablet", "OK 0 0"), ("bo", "ERR denied"), ("guest", "ERR denied")]
+    simulate(only: [], () => _ = tasks.map(bills, ((name, bill)) => {
+      reply = write_bytes_until(name, burst, 10s, reply => reply.contains("ERR unknown"))
+      expect reply.bytes() == "{bill}\nERR bad\nERR denied\n".repeat(100) + "ERR unknown\n"
+    }))
+  })
+}
+
 // ## Secrets
 
 // Runs a sale on a new server, where Ann sends `anns_lines` during tick 1. Bo watches, and sends

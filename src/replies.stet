@@ -1,8 +1,7 @@
 // The replies that one connection is owed, in the order of its requests. A claim's reply has to
 // wait for the store, and so do those behind it.
-import server/listener
 import server/saved_state
-import ./inbox { Lookup, Ticket, claims_answered }
+import ./inbox { Lookup, Ticket }
 import ./messages
 import ./refusal { Refusal }
 import ./state { database }
@@ -79,25 +78,13 @@ pub fn Replies.push(edit self, take reply: Reply) {
   @queue.push_back(reply)
 }
 
-// Sends the replies up to the first that has to wait.
-pub fn Replies.send_ready(edit self, edit connection: listener.Connection) {
-  while @queue.first() is some(reply) and reply.can_send() {
-    message = reply.message()
-    @size -= reply.size()
-    _ = @queue.pop_front()
-    if message.is_last { @is_ending = true }
-    connection.send(message.text)
-    if @is_empty() { connection.mark_idle() }
-  }
-}
-
-pub fn Replies.send_all(edit self, edit connection: listener.Connection) {
-  while not @is_empty() {
-    connection.flush()
-    if not claims_answered.wait_until(forever, () => @can_send()) {
-      fail listener.EndReason.aborted
-    }
-
-    @send_ready(edit connection)
-  }
+// Removes the next reply and words it, or returns none if it has to wait.
+pub fn Replies.pop_ready(edit self) -> Text? {
+  reply = try @queue.first()
+  if not reply.can_send() { return none }
+  message = reply.message()
+  @size -= reply.size()
+  _ = @queue.pop_front()
+  if message.is_last { @is_ending = true }
+  message.text
 }

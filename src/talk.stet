@@ -10,6 +10,7 @@ import ./commands { SellerCommand }
 import ./entry { Entry }
 import ./inbox { Inbox, Lookup }
 import ./messages
+import ./pace { Pace }
 import ./places { Place }
 import ./protocol { max_line_size }
 import ./refusal { Refusal }
@@ -33,7 +34,7 @@ pub const options: listener.Options = listener.Options {
 }
 
 // A connection has a place from its first request until it ends.
-type Session { place: Place? = none, watcher: Watcher? = none }
+type Session { place: Place? = none, watcher: Watcher? = none, pace: Pace = Pace() }
 
 // The request would go over the limit on guests, or on one buyer's connections.
 type NoRoom {}
@@ -68,30 +69,63 @@ fn Session.converse(edit self, edit connection: listener.Connection, tokens: Tok
     next = if owed.is_empty() {
       @next_line(edit connection)
     } else {
-      read_ahead(edit connection, edit owed)
+      @read_ahead(edit connection, edit owed)
     }
 
-    if next is some(line) { owed.push(@reply_to(line, connection.socket, tokens)) }
-    owed.send_ready(edit connection)
+    if next is some(line) {
+      // A connection with no place never waits in line, where it couldn't be evicted.
+      if @place is some(place) { @pace.before_request(line, place.role, edit connection) }
+      owed.push(@reply_to(line, connection.socket, tokens))
+    }
+
+    @send_ready(edit connection, edit owed)
   }
 
-  owed.send_all(edit connection)
+  @send_all(edit connection, edit owed)
+}
+
+// Sends the replies up to the first that has to wait for the store.
+fn Session.send_ready(edit self, edit connection: listener.Connection, edit owed: Replies) {
+  while owed.pop_ready() is some(text) {
+    if @place is some(place) { @pace.before_reply(text, place.role, edit connection) }
+    connection.send(text)
+    if owed.is_empty() { connection.mark_idle() }
+  }
+}
+
+fn Session.send_all(edit self, edit connection: listener.Connection, edit owed: Replies) {
+  while not owed.is_empty() {
+    connection.flush()
+    if not inbox.claims_answered.wait_until(forever, () => owed.can_send()) {
+      fail listener.EndReason.aborted
+    }
+
+    @send_ready(edit connection, edit owed)
+  }
 }
 
 // A claim is judged by when it's read, so reading mustn't stop while an earlier one waits for the
 // store. The result is none if its reply can be sent before a line arrives.
-fn read_ahead(edit connection: listener.Connection, edit owed: Replies) -> List<u8>? {
+fn Session.read_ahead(
+  edit self,
+  edit connection: listener.Connection,
+  edit owed: Replies,
+) -> List<u8>? {
   if owed.is_full() {
-    owed.send_all(edit connection)
+    @send_all(edit connection, edit owed)
     return none
   }
 
-  connection.read_line_or(
-    max_line_size,
-    inbox.claims_answered,
-    () => owed.can_send(),
-  ) catch reason {
-    owed.send_all(edit connection)  // A client that has stopped sending may still be listening.
+  {
+    // `read_line_or` would let other tasks run between the lines, and so drag out a burst's turn.
+    if @pace.is_bursting and connection.buffered().has('\n') {
+      return connection.read_line(max_line_size)
+    }
+
+    connection.read_line_or(max_line_size, inbox.claims_answered, () => owed.can_send())
+  } catch reason {
+    // A client that has stopped sending may still be listening.
+    @send_all(edit connection, edit owed)
     fail reason
   }
 }
@@ -110,12 +144,16 @@ fn Session.next_line(edit self, edit connection: listener.Connection) -> List<u8
   if edit @watcher is some(watcher) {
     connection.idle_timeout = forever  // A watcher may only listen. TCP keepalive drops a dead one.
     connection.send(watcher.catch_up(database.state()))
-    news = database.watch(state => watcher.is_behind(state)) catch _ {
-      fail listener.EndReason.aborted
-    }
 
-    connection.mark_idle()
-    return connection.read_line_or(max_line_size, news.key, () => news.is_due())
+    // Watching the store costs more than most requests do, so it's only done before a wait.
+    if not connection.buffered().has('\n') {
+      news = database.watch(state => watcher.is_behind(state)) catch _ {
+        fail listener.EndReason.aborted
+      }
+
+      connection.mark_idle()
+      return connection.read_line_or(max_line_size, news.key, () => news.is_due())
+    }
   }
 
   connection.mark_idle()  // A shutdown doesn't wait for a connection that is between requests.
