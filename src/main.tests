@@ -1267,6 +1267,49 @@ test "a deep discount shows a bundle's floor before the sale starts" {
   })
 }
 
+// ## Stopping
+
+// The server must exit cleanly. It's then started again on the same data.
+fn stop_and_restart(meanwhile: fn(), flags: List<Text> = []) {
+  since = checkpoint()
+  _ = tasks.all(meanwhile, send_sigterm)
+  expect since.exit_codes() == [0]
+  restart_with(flags)
+  reconnect("seller")
+}
+
+test "while the server waits for half a line, no price falls and no tick can be won unseen" {
+  with_server(() => {
+    restart_with(["--tick", "200ms"])
+    start_show()
+    _ = write_bytes("ann", "CLAIM 5 coat 30", 1ms)
+    stop_and_restart(() => {
+      wait(800ms)
+      expect write_bytes("ann", "00\nCLA", 100ms).bytes() == "ERR unissued\n"
+    })
+
+    expect send("seller", "SALES 0") == "OK 0"
+    expect send("late", "WATCH").starts_with("OK\nPAUSED 5\nOFFER coat 4500 coat\n")
+  })
+}
+
+test "a stop voids a claim, unless the seller pauses and lets its round be settled first" {
+  pauses_first = each(false, true)
+  with_server(() => {
+    restart_with(["--tick", "200ms"])
+    start_show()
+    expect write_bytes("ann", "CLAIM 1 coat 5000\nCLA", 10ms).bytes() == "OK\n"
+    if pauses_first {
+      expect send("seller", "PAUSE") == "OK"
+      expect sold_lines(receive_until("screen", "SOLD")) == ["SOLD 1 ann 1 coat 5000 coat"]
+    }
+
+    stop_and_restart(() => {})
+    expect send("seller", "BILL ann 0")
+      == if pauses_first { "OK 1 5000\nDUE 1 ann 1 coat 5000 coat" } else { "OK 0 0" }
+  })
+}
+
 // ## Failures
 
 test "a restart voids the claims that weren't settled, and expires their ticks" {
