@@ -1,5 +1,6 @@
 // The background task that moves the sale along on time.
 import tasks
+import server/listener
 import server/rules
 import ./inbox
 import ./state { State, database }
@@ -29,6 +30,10 @@ fn take_next_step() {
 fn advance() {
   // A tick mustn't be dropped while a claim that quoted it in time is still waiting.
   claim before State.advance(_, now) { inbox.wait_for_claims_before(now) returned true }
+
+  // Once the server is stopping, its audience is gone, so no tick is issued and no round is
+  // settled.
+  claim before State.advance(_, _) { listener.is_stopping returned false }
 
   now = Clock.monotonic()
   if not inbox.wait_for_claims_before(now) { return }

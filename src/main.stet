@@ -44,6 +44,9 @@ data Options is cli.Cli {
 // A round is only settled where its winners are recorded.
 claim never uses Auction.advance except [State.advance]
 
+// Only the auctioneer moves the sale along, and it doesn't once the server is stopping.
+claim never uses State.advance except [auctioneer.advance]
+
 // The auction has no other way in for a command or a claim, which might skip the test of who's
 // asking.
 claim never uses talk.manage except [talk.Session.respond]

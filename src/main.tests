@@ -1310,6 +1310,61 @@ test "a stop voids a claim, unless the seller pauses and lets its round be settl
   })
 }
 
+type Tenths = Int where 0 <= it <= 30
+
+// The times are counted from 0.3 s into the sale. The seller's command gives the disk more to do. A
+// claim that follows it has to wait for that, and so then does the next tick or the round.
+data LastMoments { sync: Tenths, has_claims: Bool, command_at: Tenths, stop_at: Tenths }
+
+// Returns the sales and the coat's price after a restart. Bo has sent half a line, so a server that
+// isn't killed stays up for as long as it can.
+fn left_after(moments: LastMoments, folder: Str, stop: fn()) -> Text {
+  restart_with(["--data", folder])
+  start_show()
+  started = checkpoint().at - 100
+  set_disk_fault(:slow(100ms * moments.sync), optional: true)
+  if moments.has_claims { expect send("ann", "CLAIM 1 hat 1000") == "OK" }
+  _ = write_bytes("bo", "CLA", 1ms)
+
+  // These fall between the ticks, and between the ends of the saves.
+  if moments.command_at <= moments.stop_at {
+    wait(Duration.from_ms(started + 330 + 100 * moments.command_at - checkpoint().at))
+    _ = write_bytes("seller", "GARMENT boots 900 900 0\n", 1ms)
+    if moments.has_claims { _ = write_bytes("ann", "CLAIM 1 hat 1000\n", 1ms) }
+  }
+
+  wait(Duration.from_ms(started + 370 + 100 * moments.stop_at - checkpoint().at))
+  set_disk_fault(:ok)
+  stop()
+  restart_with(["--data", folder])
+  news = send("late", "WATCH")
+  for name in ["seller", "ann", "bo", "screen", "late"] { close(name) }
+  news.lines().filter(line => line.starts_with("SOLD") or line.starts_with("OFFER coat")).join("\n")
+}
+
+// A kill keeps what has been written, and starts nothing more.
+test "SIGTERM leaves the same sales and prices as a kill at that moment" (moments: LastMoments) {
+  set_time_limit(120s)
+  with_server(() => {
+    since = checkpoint()
+    stopped = left_after(moments, "stopped", send_sigterm)
+    expect since.exit_codes().all(code => code == 0)
+    expect stopped == left_after(moments, "killed", kill)
+  })
+}
+
+// SIGTERM comes 0.17 s after tick 2 or the end of the round is due.
+test "at SIGTERM, a tick or a round that's being saved is kept, and one that's waiting is dropped" {
+  (command_at, stop_at, left) = each(
+    (30, 8, "OFFER coat 4000 coat"),
+    (5, 8, "OFFER coat 4500 coat"),
+    (30, 28, "SOLD 1 ann 1 hat 1000 hat\nOFFER coat 3500 coat"),
+    (25, 28, "OFFER coat 4000 coat"),
+  )
+  moments = LastMoments { sync: 5, has_claims: true, command_at, stop_at }
+  with_server(() => expect left_after(moments, "stopped", send_sigterm) == left)
+}
+
 // ## Failures
 
 test "a restart voids the claims that weren't settled, and expires their ticks" {
