@@ -25,6 +25,7 @@ None.
 19. Every line of `CLAIMS` is a claim that this buyer made in this round, just as they quoted it, and the list is the same on all of their connections.
 20. Asking for `CLAIMS` changes nothing: not who wins, what they pay or when the ticks come.
 21. Nobody can make a rival's claim late by sending a burst of requests, within README.md's limit.
+22. Once the server is told to stop, no price falls further and no more rounds are settled, though a save that has begun may finish.
 
 ## Other rules
 - A claim is a promise to pay, so a buyer needs a token from the seller. The server records who owes what, and takes no payment.
@@ -58,4 +59,5 @@ None.
 - A sale number that's too large for 63 bits, or a name in `BILL` that no buyer could have, gives `ERR bad`. A malformed request gives that whoever sends it.
 - While ticks are out, a canceled sale's garments count as unsold at once, though no board shows them yet. So they can go in a new bundle, and the sale doesn't stop if everything else sells.
 - A restart keeps the sales and the rack, and voids the claims that weren't settled. The sale stays paused until the seller starts it.
+- While the server stops, a claim on a tick that's still live may get `OK`. It's void, like the rest of its round.
 - Adding or removing a buyer takes a restart.

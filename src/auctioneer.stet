@@ -8,7 +8,7 @@ import ./state { State, database }
 const retry_delay = 1s
 
 pub fn run() {
-  while not tasks.is_canceled() {
+  while not tasks.is_canceled() and not listener.is_stopping() {
     take_next_step() catch e {
       if tasks.is_canceled() { return }
       Log.line("the sale is held up: {e}")
@@ -36,7 +36,7 @@ fn advance() {
   claim before State.advance(_, _) { listener.is_stopping returned false }
 
   now = Clock.monotonic()
-  if not inbox.wait_for_claims_before(now) { return }
+  if not inbox.wait_for_claims_before(now) or listener.is_stopping() { return }
   next_tick = database.change(rules.no_caller(), (state, _) => {
     number = state.auction().rack.last_tick + 1
     state.advance(now)
