@@ -12,15 +12,21 @@ const seller_token: Literal = "the-secret-token-of-seller"
 const anns_token: Literal = "the-secret-token-of-ann"
 const bos_token: Literal = "the-secret-token-of-bo"
 
+// These buyers are known by their numbers.
+const buyer_count = 200
+
+fn buyer_token(number: Int) -> Text { "the-secret-token-of-{number}" }
+
 fn start_server(port: net.Port, flags: List<Text> = []) -> exec.Child {
   program = Env.get("PROGRAM") else panic("PROGRAM isn't set")
   command = exec.any_program(program, ["--listen", "127.0.0.1:{port}"] + flags)
+  numbered = List.filled_by(buyer_count, i => "{i}:{buyer_token(i)}").join(",")
   :started(server) = exec.start(command, exec.Start {
     output: :pipe,
     limits: [exec.ResourceLimit { resource: :files, soft: max_files, hard: max_files }],
     settings: [
       exec.EnvVar { name: "SELLER_TOKEN", value: "{seller_token}" },
-      exec.EnvVar { name: "BUYER_TOKENS", value: "ann:{anns_token},bo:{bos_token}" },
+      exec.any_env("BUYER_TOKENS", "ann:{anns_token},bo:{bos_token},{numbered}"),
     ],
   }) else panic("the server didn't start")
 
@@ -100,11 +106,85 @@ fn check_reset_frees_place(port: net.Port) {
   _ = exec.stop(server, :kill, 10s)
 }
 
+// Each line is sent on a new connection, one after another. This returns those that get in.
+fn admit(port: net.Port, lines: [Text]) -> List<net.Conn> {
+  var admitted = List<net.Conn>()
+  for line in lines {
+    client = connect(port, "{line}\n")
+    match first_line(client) {
+      "OK" => admitted.push(client)
+      "BYE full" => {}
+      else => panic("a client wasn't told why it was turned away")
+    }
+  }
+
+  admitted
+}
+
+fn admit_guests(port: net.Port, count: Size) -> List<net.Conn> {
+  guests = admit(port, List.filled(count, "WATCH"))
+  if guests.size != count { panic("a guest was turned away") }
+  guests
+}
+
+fn admit_buyers(port: net.Port, count: Size, connections_each: Size) -> List<net.Conn> {
+  admit(
+    port,
+    List.filled_by(count * connections_each, i => "BUYER {buyer_token(i / connections_each)}"),
+  )
+}
+
+fn admit_seller(port: net.Port, count: Size) -> List<net.Conn> {
+  admit(port, List.filled(count, "SELLER {seller_token}"))
+}
+
+fn is_accepted(client: net.Conn, line: Str) -> Bool {
+  client.add("{line}\n")
+  first_line(client) == "OK"
+}
+
+fn start_sale_and_hang_up(port: net.Port) {
+  seller = connect(port, "SELLER {seller_token}\n")
+  if first_line(seller) != "OK" { panic("the seller didn't get in") }
+  for line in ["GARMENT coat 5000 3000 500", "START"] {
+    if not is_accepted(seller, line) { panic("the sale didn't start") }
+  }
+}
+
+fn check_seller_can_pause_full_house(port: net.Port) {
+  server = start_server(port, ["--data", "full-house"])
+  _guests = admit_guests(port, 53)
+  start_sale_and_hang_up(port)
+  var buyers = admit_buyers(port, buyer_count, 1)
+  if buyers.size < 67 { panic("there's too little room for buyers") }
+  var seller = admit_seller(port, 4)
+  if seller.count(client => is_accepted(client, "PAUSE")) != 4 { panic("the seller is locked out") }
+
+  seller.clear()
+  _ = buyers.pop()
+  _ = tasks.sleep(500ms)
+  if admit(port, ["BUYER {anns_token}", "BUYER {bos_token}"]).size != 1 {
+    panic("a buyer who left didn't free one place")
+  }
+
+  _ = exec.stop(server, :kill, 10s)
+}
+
+fn check_few_buyers_leave_room(port: net.Port) {
+  server = start_server(port)
+  _guests = admit_guests(port, 53)
+  _buyers = admit_buyers(port, 7, 16)
+  if admit_seller(port, 1).is_empty() { panic("seven buyers locked the seller out") }
+  _ = exec.stop(server, :kill, 10s)
+}
+
 fn main() -> u8 {
   port = settings.port("PORT") else panic("PORT isn't set")
   check_guest_ceiling(port, [])
   check_guest_ceiling(port, ["--guests", "100000"])
   check_reset_frees_place(port)
+  check_seller_can_pause_full_house(port)
+  check_few_buyers_leave_room(port)
 
   var lockouts = 0
   for text in crowd_texts() {
