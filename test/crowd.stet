@@ -6,7 +6,6 @@ import net
 import settings
 import tasks
 
-const max_files = 256
 const crowd_size = 400
 const seller_token: Literal = "the-secret-token-of-seller"
 const anns_token: Literal = "the-secret-token-of-ann"
@@ -17,7 +16,7 @@ const buyer_count = 200
 
 fn buyer_token(number: Int) -> Text { "the-secret-token-of-{number}" }
 
-fn start_server(port: net.Port, flags: List<Text> = []) -> exec.Child {
+fn start_server(port: net.Port, flags: List<Text> = [], max_files: Int = 256) -> exec.Child {
   program = Env.get("PROGRAM") else panic("PROGRAM isn't set")
   command = exec.any_program(program, ["--listen", "127.0.0.1:{port}"] + flags)
   numbered = List.filled_by(buyer_count, i => "{i}:{buyer_token(i)}").join(",")
@@ -178,6 +177,46 @@ fn check_few_buyers_leave_room(port: net.Port) {
   _ = exec.stop(server, :kill, 10s)
 }
 
+// The same crowd comes to a server that guests and buyers have already filled.
+fn has_sellers_room_despite(port: net.Port, text: Str, keeps_sending: Bool) -> Bool {
+  server = start_server(port)
+  _guests = admit_guests(port, 53)
+
+  // This stops at the first who's refused, to leave the crowd as much as it can take.
+  var buyers = List<net.Conn>()
+  loop {
+    admitted = admit(port, ["BUYER {buyer_token(buyers.size)}"])
+    if admitted.is_empty() { break }
+    buyers.append(admitted)
+  }
+
+  var crowd = List<net.Conn>()
+  for _ in 0..crowd_size { crowd.push(connect(port, text)) }
+  seller = tasks.cancel_when(
+    () => {
+      _ = tasks.sleep(100ms)
+      admit_seller(port, 4)
+    },
+    () => if keeps_sending { keep_sending(crowd) } else { _ = tasks.sleep(forever) },
+  )
+
+  _ = exec.stop(server, :kill, 10s)
+  seller.size == 4
+}
+
+// Whatever its size, the guests and one buyer leave room for another, and they all do for the
+// seller.
+fn check_room_at_size(port: net.Port, max_files: Int) {
+  server = start_server(port, [], max_files)
+  _guests = admit(port, List.filled(max_files, "WATCH"))
+  _ann = admit(port, List.filled(16, "BUYER {anns_token}"))
+  bo = admit(port, ["BUYER {bos_token}"])
+  if bo.is_empty() { panic("Bo is locked out with {max_files} files") }
+  _buyers = admit_buyers(port, 40, 16)
+  if admit_seller(port, 4).size != 4 { panic("the seller is locked out with {max_files} files") }
+  _ = exec.stop(server, :kill, 10s)
+}
+
 fn main() -> u8 {
   port = settings.port("PORT") else panic("PORT isn't set")
   check_guest_ceiling(port, [])
@@ -185,11 +224,16 @@ fn main() -> u8 {
   check_reset_frees_place(port)
   check_seller_can_pause_full_house(port)
   check_few_buyers_leave_room(port)
+  for max_files in [1_024, 256, 100, 64, 48, 32] { check_room_at_size(port, max_files) }
 
   var lockouts = 0
   for text in crowd_texts() {
     for keeps_sending in [false, true] {
-      if has_room_despite(port, text, keeps_sending) { continue }
+      if has_room_despite(port, text, keeps_sending)
+          and has_sellers_room_despite(port, text, keeps_sending) {
+        continue
+      }
+
       Log.line("locked out by a crowd that sent {text.first_bytes(70)}, and more: {keeps_sending}")
       lockouts += 1
     }
