@@ -26,6 +26,7 @@ None.
 20. Asking for `CLAIMS` changes nothing: not who wins, what they pay or when the ticks come.
 21. Nobody can make a rival's claim late by sending a burst of requests, within README.md's limit.
 22. Once the server is told to stop, no price falls further and no more rounds are settled, though a save that has begun may finish.
+23. No crowd of guests and buyers can keep the seller out by holding connections open. They leave room for at least four connections of the seller's.
 
 ## Other rules
 - A claim is a promise to pay, so a buyer needs a token from the seller. The server records who owes what, and takes no payment.

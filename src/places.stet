@@ -1,15 +1,24 @@
-// Limits how many connections the guests and each buyer may hold, so that there's room for the
-// others. Addresses play no part, since every client may come through one proxy.
+// Limits how many connections the guests and each buyer may hold, and all of them together, so that
+// there's room for the others. Addresses play no part, since every client may come through one
+// proxy.
 import ./access { Role }
 import ./terms { Name }
 
-const max_per_buyer = 16
+const usual_max_per_buyer = 16
+const min_for_seller = 4
+
+// A full listener evicts a connection that has sent nothing, but spares this many for a while.
+const max_spared = 3
 
 pub shared port Places = Hall { enter, leave }
 
+// The audience is the guests and the buyers.
 pub type Hall {
   max_guests: Int,
+  max_per_buyer: Int,
+  max_audience: Int,
   taken: Map<Role, Set<Int>> = Map(),  // The numbers of the places that each role holds.
+  total: Int = 0,
   next_number: Int = 0,
 }
   // A number is never given out twice.
@@ -17,59 +26,104 @@ pub type Hall {
     every number in numbers { number < @next_number }
   }
 
+  claim @total == @taken.values().sum(numbers => numbers.size)
+
   // Nobody is ever over their limit.
   claim @count(:visitor) <= @max_guests
-  claim every name: Name { @count(:buyer(name)) <= 16 }
+  claim every name: Name { @count(:buyer(name)) <= @max_per_buyer }
+  claim @total - @count(:seller) <= @max_audience
+
+  // The limits never change.
+  claim every method {
+    @max_guests == old @max_guests
+      and @max_per_buyer == old @max_per_buyer
+      and @max_audience == old @max_audience
+  }
 
 // One connection's right to stay open. It's free again once it's dropped, even by a panic.
 pub unique type Place { pub readonly role: Role, number: Int } cleanup Places.leave(role, number)
 
-// Returns none if the role has all the places that it may.
-pub fn Place.reserve(role: Role) -> Place? { Place { role, number: try Places.enter(role) } }
+// Returns none if there's no room. Otherwise the connection's `current` place is given up in the
+// same step, so that a guest can sign in when the house is full.
+pub fn Place.reserve(role: Role, current: Place?) -> Place? {
+  Place { role, number: try Places.enter(role, current.map(place => (place.role, place.number))) }
+}
+
+// How many connections may stay open for a while after they've been ended, with no place.
+pub fn max_lingering(capacity: Int) -> Int { capacity / 6 }
 
 // `capacity` is how many connections the server can hold.
 pub fn Hall.new(capacity: Int, wanted_guests: Int?) -> Hall {
   require capacity >= 0 and (wanted_guests else 0) >= 0
   claim 3 * result.max_guests <= capacity
 
+  // The seller has room for four, even beside the connections that have no place.
+  claim result.max_audience == 0 or result.max_audience + capacity / 6 + 3 + 4 == capacity
+  claim if capacity >= 160 { result.max_audience >= 120 }
+
+  // The guests and one buyer leave room for another. Only a small server lowers a buyer's limit.
+  claim if capacity >= 18 {
+    result.max_guests + result.max_per_buyer < result.max_audience
+  }
+
+  claim 1 <= result.max_per_buyer <= 16 and if capacity >= 48 { result.max_per_buyer == 16 }
+
   ceiling = capacity / 3
-  Hall { max_guests: min(wanted_guests else ceiling, ceiling) }
+  max_guests = min(wanted_guests else ceiling, ceiling)
+  max_audience = max(capacity - max_lingering(capacity) - max_spared - min_for_seller, 0)
+  max_per_buyer = (max_audience - max_guests - 1).clamp(1, usual_max_per_buyer)
+  Hall { max_guests, max_per_buyer, max_audience }
 }
 
-fn Hall.has_room_for(self, role: Role) -> Bool {
+fn Hall.has_room_for(self, role: Role, is_in_audience: Bool) -> Bool {
+  has_seat = is_in_audience or @total - @count(:seller) < @max_audience
   match role {
-    :visitor => @count(role) < @max_guests
-    :buyer(_) => @count(role) < max_per_buyer
+    :visitor => has_seat and @count(role) < @max_guests
+    :buyer(_) => has_seat and @count(role) < @max_per_buyer
     :seller => true
   }
 }
 
 fn Hall.count(self, role: Role) -> Int { @taken.get(role)?.size else 0 }
 
-spec fn Hall.holds(self, role: Role, number: Int) -> Bool {
+fn Hall.holds(self, role: Role, number: Int) -> Bool {
   @taken.get(role) is some(numbers) and numbers.has(number)
 }
 
-// Returns the new place's number.
-fn Hall.enter(edit self, role: Role) -> Int? {
-  // Nobody is kept out by the places that others hold.
+// Whether this is a place that the role still holds.
+spec fn Hall.is_held_by(self, place: (Role, Int)?, role: Role) -> Bool {
+  place is some((held, number)) and held == role and @holds(role, number)
+}
+
+// Returns the new place's number. `current` is the role and the number of the one that it replaces.
+fn Hall.enter(edit self, role: Role, current: (Role, Int)?) -> Int? {
+  // Nobody is kept out but by their own limit, or by a full house that they aren't in yet.
+  spec earlier = old self
+  spec is_shut_out = earlier.total - earlier.count(:seller) == earlier.max_audience
+    and not (current is some((held, _))
+      and held is not :seller
+      and earlier.is_held_by(current, held))
   claim (result is none) == match role {
-    :visitor => (old self).count(role) == @max_guests
-    :buyer(_) => (old self).count(role) == 16
+    :visitor => is_shut_out or earlier.count(role) == @max_guests
+    :buyer(_) => is_shut_out or earlier.count(role) == @max_per_buyer
     :seller => false
   }
 
-  claim if result is some(given) { @holds(role, given) }
+  claim if result is some(given) { @holds(role, given) } else { identical(self, earlier) }
   claim every other: Role {
-    @count(other)
-      == (old self).count(other) + if other == role and result is not none { 1 } else { 0 }
+    result is none
+      or @count(other) - (if other == role { 1 } else { 0 })
+        == earlier.count(other) - (if earlier.is_held_by(current, other) { 1 } else { 0 })
   }
 
-  if not @has_room_for(role) { return none }
-  number = @next_number
+  is_in_audience = current is some((held, number)) and held is not :seller and @holds(held, number)
+  if not @has_room_for(role, is_in_audience) { return none }
+  if current is some((held, number)) { @leave(held, number) }
+  given = @next_number
   @next_number += 1
-  @taken.get_or_insert(role, Set()).add(number)
-  number
+  @taken.get_or_insert(role, Set()).add(given)
+  @total += 1
+  given
 }
 
 fn Hall.leave(edit self, role: Role, number: Int) {
@@ -78,5 +132,8 @@ fn Hall.leave(edit self, role: Role, number: Int) {
     @holds(other, n) == ((old self).holds(other, n) and (other != role or n != number))
   }
 
-  if edit @taken.get(role) is some(numbers) { numbers.swap_remove(number) }
+  if edit @taken.get(role) is some(numbers) and numbers.has(number) {
+    numbers.swap_remove(number)
+    @total -= 1
+  }
 }

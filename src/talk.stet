@@ -36,7 +36,7 @@ pub const options: listener.Options = listener.Options {
 // A connection has a place from its first request until it ends.
 type Session { place: Place? = none, watcher: Watcher? = none, pace: Pace = Pace() }
 
-// The request would go over the limit on guests, or on one buyer's connections.
+// The request would go over the limit on guests, on one buyer's connections or on the audience.
 type NoRoom {}
 
 fn Session.role(self) -> Role { @place?.role else :visitor }
@@ -44,7 +44,7 @@ fn Session.role(self) -> Role { @place?.role else :visitor }
 // The old place is only given up once there's a new one.
 fn Session.take_place(edit self, role: Role) {
   if @place?.role == role { return }
-  @place = Place.reserve(role) else fail NoRoom {}
+  @place = Place.reserve(role, @place) else fail NoRoom {}
 }
 
 fn Session.become_guest_if_new(edit self) {
@@ -54,9 +54,12 @@ fn Session.become_guest_if_new(edit self) {
 pub fn handle_connection(edit connection: listener.Connection, tokens: Tokens) {
   // The last replies are flushed here, so that a client who is slow to read them is still counted.
   var session = Session {}
-  session.converse(edit connection, tokens) catch :too_long {
-    connection.flush()
-    fail listener.EndReason.too_long
+  session.converse(edit connection, tokens) catch reason {
+    if reason is :too_long { connection.flush() }
+
+    // The listener also lingers over a client that it has cut off for speaking HTTP.
+    if reason is :closed and session.place is none { limit_lingering(connection.socket) }
+    fail reason
   }
 
   connection.flush()
@@ -317,7 +320,7 @@ pub fn send_goodbye(socket: net.Conn, reason: listener.EndReason) {
 fn limit_lingering(socket: net.Conn) {
   lingering = rate.Rate {
     name: "lingering",
-    n: options.effective_max_connections() / 6,
+    n: places.max_lingering(options.effective_max_connections()),
     per: options.close_wait * 4,  // That's the longest that the listener lingers.
   }
 

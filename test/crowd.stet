@@ -169,6 +169,27 @@ fn check_seller_can_pause_full_house(port: net.Port) {
   _ = exec.stop(server, :kill, 10s)
 }
 
+// A connection that's in the audience takes no more room by signing in as a buyer.
+fn check_signing_in_to_full_house(port: net.Port) {
+  server = start_server(port)
+  guests = admit_guests(port, 1)
+  buyers = admit_buyers(port, buyer_count, 1)
+  if guests.size + buyers.size != 127 { panic("the house is the wrong size") }
+  if not admit(port, ["WATCH"]).is_empty() { panic("a guest took the seller's room") }
+  if not is_accepted(buyers[0], "BUYER {anns_token}") { panic("a buyer couldn't change names") }
+  guests[0].add("BUYER {bos_token}\nCLAIMS\n")
+  var replies = ""
+  while not replies.contains("OK 0\n") {
+    replies.add((guests[0].next() else panic("a guest couldn't sign in")).utf8_lossy())
+  }
+
+  seller = admit_seller(port, 1)
+  if is_accepted(seller[0], "BUYER {anns_token}") { panic("a buyer took the seller's room") }
+  if not is_accepted(buyers[1], "SELLER {seller_token}") { panic("the seller couldn't sign in") }
+  if admit(port, ["WATCH", "WATCH"]).size != 1 { panic("the seller didn't free one place") }
+  _ = exec.stop(server, :kill, 10s)
+}
+
 fn check_few_buyers_leave_room(port: net.Port) {
   server = start_server(port)
   _guests = admit_guests(port, 53)
@@ -224,6 +245,7 @@ fn main() -> u8 {
   check_reset_frees_place(port)
   check_seller_can_pause_full_house(port)
   check_few_buyers_leave_room(port)
+  check_signing_in_to_full_house(port)
   for max_files in [1_024, 256, 100, 64, 48, 32] { check_room_at_size(port, max_files) }
 
   var lockouts = 0
