@@ -912,6 +912,19 @@ test "the server won't start with a token that can't be sent, and says whose it 
   })
 }
 
+test "the server won't start with a token under 16 bytes, and says whose it is" {
+  (setting, owner, secret) = each(
+    ("SELLER_TOKEN=4821", "seller's", "4821"),
+    ("BUYER_TOKENS=ann:a-secret-for-ann,bo:a-secret-for-bo", "bo's", "a-secret-for"),
+  )
+  with_server(() => {
+    message = refusal_to_start(setting)
+    expect message.contains(owner) and not message.contains(secret)
+    start(["SELLER_TOKEN={token("seller")}", "BUYER_TOKENS=ann:a-secret-for-ann"])
+    expect send("ann", "BUYER a-secret-for-ann") == "OK"
+  })
+}
+
 test "a token needn't be ASCII" {
   with_server(() => {
     start(["BUYER_TOKENS=ann:un-secret-pour-andré"])
