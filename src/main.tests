@@ -915,6 +915,7 @@ test "the server won't start with a token that can't be sent, and says whose it 
 test "the server won't start with a token under 16 bytes, and says whose it is" {
   (setting, owner, secret) = each(
     ("SELLER_TOKEN=4821", "seller's", "4821"),
+    ("BUYER_TOKENS=ann:a-secret-for-ann,bo:", "bo's", "a-secret-for"),
     ("BUYER_TOKENS=ann:a-secret-for-ann,bo:a-secret-for-bo", "bo's", "a-secret-for"),
   )
   with_server(() => {
@@ -940,19 +941,23 @@ table TokenSource | command: Str | owner: Str {
 }
 
 fn TokenSource.setting(self, secret: Str) -> Text {
+  (a, b, c) = ("a".repeat(16), "b".repeat(16), "c".repeat(16))
   match self {
     :seller => "SELLER_TOKEN={secret}"
-    :pairs => "BUYER_TOKENS=bo:b,ann:a,ann:{secret},cy:c"
-    :object => `BUYER_TOKENS= {"b":"bo","a":"ann",` + json.quote(secret) + `:"ann","c":"cy"}`
+    :pairs => "BUYER_TOKENS=bo:{b},ann:{a},ann:{secret},cy:{c}"
+    :object => "BUYER_TOKENS= "
+      + json.object().put(b, "bo").put(a, "ann").put(secret, "ann").put(c, "cy").finish()
   }
 }
 
-// A request is one line of words, of up to 4,096 bytes.
+// A request is one line of words, of up to 4,096 bytes. A token has at least 16.
 fn check_token(source: TokenSource, secret: Str) {
   request = "{source.command} {secret}"
   setting = source.setting(secret)
   with_server(() => {
-    if request.size <= 4_096 and not secret.bytes.any(byte => byte.is_space()) {
+    if secret.size >= 16
+        and request.size <= 4_096
+        and not secret.bytes.any(byte => byte.is_space()) {
       start([setting])
       expect send("owner", request) == "OK"
     } else {
@@ -979,11 +984,16 @@ test "any token either signs in, or stops the server from starting" (
   source: TokenSource,
   parts: [TokenPart; 3],
 ) {
-  check_token(source, parts.map(part => part.text).join("secret"))
+  check_token(source, parts.map(part => part.text).join("-secret-"))
 }
 
 test "a token may hold odd characters, but no ASCII white space" {
-  check_token(each(TokenSource.all), "secret{each(TokenPart.all).text}secret")
+  check_token(each(TokenSource.all), "a-secret{each(TokenPart.all).text}a-secret")
+}
+
+test "a token of any size signs in exactly if it has 16 bytes, however it's given" {
+  head = each("", "é")
+  check_token(each(TokenSource.all), head + "secret".repeat(3).first_bytes(each(1..=17)))
 }
 
 test "a token may be as long as a request has room for" {
