@@ -14,7 +14,7 @@ None.
 8. A claim is sealed. Until its round is settled, all that anyone else is shown is whether a tick that has expired was quoted, because the next tick comes only if none was. That tells them the oldest tick that was quoted, but not by whom, for what, at what price or how often. Afterwards they're told the winners, and never the claims that lost.
 9. A floor shows only in a price that it holds up. A garment's shows when its price falls by less than its drop, and a bundle's when it costs more than its discount would make it.
 10. When buyers quote the same price for the same garments, nobody can work out who will win, and each such tie is drawn afresh, even for garments that were put back.
-11. If the server starts, every token that it was given can sign in. Otherwise it exits with code 2, and never shows the token.
+11. If the server starts, every token that it was given has at least 16 bytes, and can sign in. Otherwise it exits with code 2, and never shows the token.
 12. No crowd of strangers, and no one buyer, can keep the seller or another buyer out by holding connections open.
 13. A place is free again once its connection has ended, however it ended.
 14. A buyer owes exactly the prices of their unpaid sales.

@@ -8,13 +8,16 @@ import ./protocol
 import ./refusal { Refusal }
 import ./terms { Name }
 
+// A shorter token could be guessed, since a guess that comes through a proxy isn't throttled.
+const min_token_size = 16
+
 pub type Role = visitor | buyer(Name) | seller
 
 pub type Tokens { seller: config.Tokens, buyers: config.Tokens }
 
 // Reads the seller's token from SELLER_TOKEN, and `name:token` pairs from BUYER_TOKENS.
 pub fn read_tokens() -> Tokens {
-  check_tokens_can_be_sent()
+  check_tokens()
   seller = config.token_from_env("SELLER_TOKEN", "seller")
   buyers = config.tokens_from_env("BUYER_TOKENS")
   if buyers.overlaps(seller) { fail config.exit_error(2, "a buyer has the seller's token") }
@@ -25,9 +28,10 @@ pub fn read_tokens() -> Tokens {
   Tokens { seller, buyers }
 }
 
-// `config` allows tokens that the protocol can't carry, and keeps only their hashes, so this reads
-// the settings for itself. It goes first, since `config` doesn't say whose token it has refused.
-fn check_tokens_can_be_sent() {
+// `config` allows tokens that are too short or that the protocol can't carry, and keeps only their
+// hashes, so this reads the settings for itself. It goes first, since `config` doesn't say whose
+// token it has refused.
+fn check_tokens() {
   if settings.secret("SELLER_TOKEN") is some(secret) {
     check_token("SELLER", "seller", secret.expose().exact_bytes())
   }
@@ -40,6 +44,13 @@ fn check_tokens_can_be_sent() {
 }
 
 fn check_token(command: Str, whose: Str, token: [u8]) {
+  if token.size < min_token_size {
+    fail config.exit_error(
+      2,
+      "someone could guess {whose}'s token: it must have at least {min_token_size} bytes",
+    )
+  }
+
   if protocol.can_carry_token(command, token) { return }
   max_size = protocol.max_line_size - "{command} ".size
   fail config.exit_error(
