@@ -52,6 +52,7 @@ None.
 - A watcher who reads slowly may skip boards, but never a sale or a cancellation. They still get those of a rack that was cleared while they were behind.
 - While the disk is full, prices hold and nothing is announced. The round is settled once there's room.
 - When many connections are ended within 8 seconds (more than a sixth of all that the server can hold), the rest are closed straight after their last reply. A client that's still sending may then be reset.
+- A server that can hold fewer than 9 connections keeps them all for the seller.
 - A connection that has sent no request yet has no place, and gets `BYE full` if a full server needs its room.
 - A connection keeps its place until its claims have been answered, even if its client hangs up first.
 - A client that isn't watching is disconnected after five silent minutes.
