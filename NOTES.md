@@ -24,6 +24,12 @@ None.
 18. Once the server is told to stop, no price falls further and no more rounds are settled, though a save that has begun may finish.
 
 ## Other rules
+The owner accepts these three limits:
+- A watcher whose link can't carry a board in each tick falls far behind before it skips any.
+- The time that the next tick takes to save comes out of the allowance for lag. So if saves take longer than `--lag`, the newest board expires while it's still on screen.
+- If the files in the data folder are cut short from outside, announced sales can be lost, with only a line in the log.
+
+These are the choices that were made where SPEC.md is silent:
 - Once a tick that someone quoted has expired, prices hold, and claims are collected until the newest tick expires too. By default that's 1 to 2.5 seconds after the first claim.
 - A tick that's held back tells rivals that someone has claimed, while the last one can still be quoted for `--lag`. They can win that way with a bundle, and a fast connection has more time to try it.
 - The time of a reply gives a little away, though not who claimed or what. A claim's takes about 10 microseconds longer when 64 offers have been claimed, and a round with many claimed bundles takes up to a second longer to settle.
