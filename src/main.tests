@@ -77,18 +77,20 @@ test "prices fall to the floor on every screen" {
   })
 }
 
-const winter_rack = [
+const readme_rack = [
   "GARMENT coat 5000 3000 500",
   "GARMENT hat 1000 500 100",
   "GARMENT scarf 2000 1000 100",
   "BUNDLE winter 10 coat hat scarf",
-  "SET pair 0 coat hat",
+  "SET pair 5 coat hat",
 ]
 
-// Signs in the buyers, and starts the sale. Tick 1 is 100 ms old when this returns.
-fn start_winter_sale() {
-  stock(winter_rack)
+// Signs in the buyers and starts the sale, with "screen" watching. Tick 1 is 100 ms old when this
+// returns.
+fn start_sale() {
+  stock(readme_rack)
   for name in ["ann", "bo", "cy"] { sign_in(name) }
+  _ = send("screen", "WATCH")
   expect send("seller", "START") == "OK"
 }
 
@@ -98,7 +100,7 @@ fn sold_lines(text: Str) -> List<Text> {
 
 test "everyone sees the same winner, a repriced bundle and a withdrawn set, even if they come late" {
   with_server(() => {
-    start_winter_sale()
+    start_sale()
     _ = send("early", "WATCH")
     _ = send("ann", "WATCH")
     expect send("ann", "CLAIM 1 coat 5000") == "OK"
@@ -113,20 +115,20 @@ test "everyone sees the same winner, a repriced bundle and a withdrawn set, even
     for screen in ["early", "ann"] { expect receive_until(screen, "TICK 3").ends_with("{news}\n") }
     expect send("late", "WATCH") == "OK\n{news}"
     expect send("bo", "CLAIM 2 coat 4500") == "ERR expired"
-    expect send("bo", "CLAIM 3 pair 4800") == "ERR missing"
+    expect send("bo", "CLAIM 3 pair 4560") == "ERR missing"
   })
 }
 
 test "a claim is refused unless a buyer quotes a live tick's price" {
   with_server(() => {
-    start_winter_sale()
+    start_sale()
     for client in ["visitor", "seller"] { expect send(client, "CLAIM 1 coat 5000") == "ERR denied" }
     expect send("ann", "CLAIM 2 coat 4500") == "ERR unissued"
     expect send("ann", "CLAIM 1 coat 4500") == "ERR price"
     wait(1s)
     expect send("ann", "CLAIM 1 coat 5000") == "ERR expired"
     wait(5s)
-    expect sold_lines(send("screen", "WATCH")).is_empty()
+    expect sold_lines(send("late", "WATCH")).is_empty()
   })
 }
 
@@ -136,23 +138,23 @@ test "a tick can be quoted for just as long as --tick and --lag say" {
   (tick, lag) = each((1s, 0s), (1s, 2s), (200ms, 700ms), (3s, 10s))
   with_server(() => {
     restart_with(["--tick", "{tick}", "--lag", "{lag}"])
-    start_winter_sale()
+    start_sale()
     wait(tick + lag - 150ms)
 
     // This one has 50 ms to spare.
     expect send("ann", "CLAIM 1 coat 5000") == "OK"
     expect send("bo", "CLAIM 1 winter 7200") == "ERR expired"
     wait(tick + lag)
-    expect sold_lines(send("screen", "WATCH")) == ["SOLD 1 ann 1 coat 5000 coat"]
+    expect sold_lines(send("late", "WATCH")) == ["SOLD 1 ann 1 coat 5000 coat"]
   })
 }
 
 test "prices fall as often as --tick says, whatever --lag is" {
   with_server(() => {
     restart_with(["--tick", "400ms", "--lag", each("0s", "10s")])
-    start_winter_sale()
+    start_sale()
     wait(2s)
-    expect send("screen", "WATCH").starts_with("OK\nTICK 6 5\n")
+    expect send("late", "WATCH").starts_with("OK\nTICK 6 5\n")
   })
 }
 
@@ -167,29 +169,29 @@ test "the server won't start with a --tick or a --lag that's out of range" {
 
 test "buyers who claim at once are settled for the most money, whatever order they arrive in" {
   with_server(() => {
-    start_winter_sale()
+    start_sale()
     claims = [
       ("ann", "CLAIM 1 winter 7200"),
-      ("bo", "CLAIM 1 pair 6000"),
+      ("bo", "CLAIM 1 pair 5700"),
       ("cy", "CLAIM 1 scarf 2000"),
     ]
     replies = simulate(only: [], () => tasks.map(claims, ((name, line)) => send(name, line)))
     expect replies == ["OK", "OK", "OK"]
     wait(3s)
-    expect send("screen", "WATCH")
-      == "OK\nSOLD 1 bo 1 pair 6000 coat hat\nSOLD 2 cy 1 scarf 2000 scarf\nPAUSED 0"
+    expect send("late", "WATCH")
+      == "OK\nSOLD 1 bo 1 pair 5700 coat hat\nSOLD 2 cy 1 scarf 2000 scarf\nPAUSED 0"
   })
 }
 
 test "of buyers who claim one garment at once, exactly one gets it" {
   with_server(() => {
-    start_winter_sale()
+    start_sale()
     simulate(only: [], () => {
       _ = tasks.map(["ann", "bo", "cy"], name => send(name, "CLAIM 1 coat 5000"))
       wait(3s)
     })
 
-    expect sold_lines(send("screen", "WATCH")) is [line] and line.ends_with(" 1 coat 5000 coat")
+    expect sold_lines(send("late", "WATCH")) is [line] and line.ends_with(" 1 coat 5000 coat")
   })
 }
 
@@ -217,14 +219,14 @@ test "nobody can rehearse the ties on a server of their own" {
 
 test "a rack is only cleared once its claims are settled, and its sales stay on record" {
   with_server(() => {
-    start_winter_sale()
+    start_sale()
     expect send("seller", "CLEAR") == "ERR running"
     expect send("seller", "PAUSE\nCLEAR") == "OK\nERR running"
     expect send("ann", "CLAIM 1 coat 5000") == "OK"
     wait(2s)
 
     for line in ["CLEAR", "GARMENT coat 700 700 0", "START"] { expect send("seller", line) == "OK" }
-    expect send("screen", "WATCH") == "OK\nTICK 2 1\nOFFER coat 700 coat"
+    expect send("late", "WATCH") == "OK\nTICK 2 1\nOFFER coat 700 coat"
     expect send("bo", "CLAIM 2 coat 700") == "OK"
     wait(3s)
 
@@ -238,7 +240,7 @@ test "a rack is only cleared once its claims are settled, and its sales stay on 
 
 test "each sale is announced once to every watcher, over several rounds and racks" {
   with_server(() => {
-    start_winter_sale()
+    start_sale()
     expect sold_lines(send("early", "WATCH")).is_empty()
     expect send("ann", "CLAIM 1 hat 1000\nCLAIM 1 hat 1000") == "OK\nOK"
     wait(2300ms)
@@ -375,31 +377,15 @@ test "a line that's too long closes the connection" {
 
 // ## Settling up
 
-const readme_rack = [
-  "GARMENT coat 5000 3000 500",
-  "GARMENT hat 1000 500 100",
-  "GARMENT scarf 2000 1000 100",
-  "BUNDLE winter 10 coat hat scarf",
-  "SET pair 5 coat hat",
-]
-
 const show_news: List<Text> = [
   "SOLD 1 ann 1 coat 5000 coat",
   "SOLD 2 bo 1 hat 1000 hat",
   "SOLD 3 ann 3 scarf 1800 scarf",
 ]
 
-// Tick 1 is 100 ms old when this returns, and "screen" is watching.
-fn start_show() {
-  stock(readme_rack)
-  for name in ["ann", "bo"] { sign_in(name) }
-  _ = send("screen", "WATCH")
-  expect send("seller", "START") == "OK"
-}
-
 // Sells out README.md's rack. The last tick is 4.
 fn play_show() {
-  start_show()
+  start_sale()
   expect send("ann", "CLAIM 1 coat 5000") == "OK"
   expect send("bo", "CLAIM 1 hat 1000") == "OK"
   first_round = receive_until("screen", "TICK 3")
@@ -531,7 +517,7 @@ test "a canceled sale's garments and bundles go back on sale, and that outlasts 
 
 // Ann wins the coat, and the seller cancels that 600 ms into tick 3. This returns when tick 3 came.
 fn cancel_during_tick_3() -> Int {
-  start_show()
+  start_sale()
   expect send("ann", "CLAIM 1 coat 5000") == "OK"
   expect receive_until("screen", "TICK 3").ends_with("OFFER winter 2340 hat scarf\n")
   shown_at = checkpoint().at - 100
@@ -642,7 +628,7 @@ test "a sale that's marked and canceled at once is either paid or put back, and 
 test "whatever fails, a cancellation is saved whole or not at all, and is kept if it got OK" {
   set_time_limit(120s)
   with_server(() => {
-    start_show()
+    start_sale()
     expect send("ann", "CLAIM 1 coat 5000") == "OK"
     _ = receive_until("screen", "TICK 3")
     expect send("seller", "PAUSE") == "OK"  // The coat has to wait for tick 3, and then can't fall.
@@ -685,7 +671,7 @@ fn events_in(text: Str) -> List<Text> {
 
 test "a watcher that stops reading later gets every sale and cancellation, in order" {
   with_server(() => {
-    start_winter_sale()
+    start_sale()
     names = List.filled_by(60, i => "{i}".pad_start(32, 'x'))
     _ = send("seller", names.map(name => "GARMENT {name} 9 9 0").join("\n"))
     _ = send("stalled", "WATCH")
@@ -727,7 +713,7 @@ test "only a buyer may ask for their claims" {
 
 test "a buyer's claims are listed on any connection of theirs, until the round is settled" {
   with_server(() => {
-    start_show()
+    start_sale()
     claims = "CLAIM 1 scarf 2000\nCLAIM 1 pair 5700\nCLAIM 1 coat 5000\nCLAIM 1 hat 999"
     list = """
       OK 3
@@ -750,7 +736,7 @@ test "a buyer's claims are listed on any connection of theirs, until the round i
 
 test "of a buyer's claims for the same garments, only the higher is listed" {
   with_server(() => {
-    start_show()
+    start_sale()
     wait(950ms)
     expect send("ann", "CLAIM 2 coat 4500\nCLAIMS") == "OK\nOK 1\nCLAIMED 2 coat 4500 coat"
     expect send("ann", "CLAIM 1 coat 5000\nCLAIM 2 coat 4500\nCLAIMS")
@@ -782,7 +768,7 @@ test "two offers of the same garments count as one in a buyer's claims" {
 
 test "a claim stays listed as it was made through a cancellation and a pause, but not a restart" {
   with_server(() => {
-    start_show()
+    start_sale()
     expect send("ann", "CLAIM 1 coat 5000") == "OK"
     expect sold_lines(receive_until("screen", "TICK 3")) == ["SOLD 1 ann 1 coat 5000 coat"]
     expect send("bo", "CLAIM 3 winter 2340") == "OK"
@@ -819,7 +805,7 @@ test "a buyer who claims every offer of a full rack gets them all in one reply" 
 
 test "a list of claims is for whoever was signed in when it was asked for" {
   with_server(() => {
-    start_show()
+    start_sale()
     expect send("ann", "CLAIM 1 coat 5000\nCLAIMS\n{as_buyer("bo")}\nCLAIMS")
       == "OK\nOK 1\nCLAIMED 1 coat 5000 coat\nOK\nOK 0"
   })
@@ -827,7 +813,7 @@ test "a list of claims is for whoever was signed in when it was asked for" {
 
 test "a buyer who reconnects is told of a claim that was waiting for the disk, and a rival isn't" {
   with_server(() => {
-    start_winter_sale()
+    start_sale()
     set_disk_fault(:slow(2s))
     wait(1100ms)  // Tick 2 is being saved.
     _ = write_bytes("ann", "CLAIM 1 coat 5000\n", 1ms)
@@ -840,7 +826,7 @@ test "a buyer who reconnects is told of a claim that was waiting for the disk, a
 
 test "asking for claims on a slow disk doesn't make the next claim late" {
   with_server(() => {
-    start_winter_sale()
+    start_sale()
     set_disk_fault(:slow(1s))
     wait(1100ms)
     asks = "CLAIM 1 coat 5000\n" + "CLAIMS\n".repeat(510) + "CLAIM 1 hat 1000\n"
@@ -859,7 +845,7 @@ test "asking for claims on a slow disk doesn't make the next claim late" {
 
 test "while a round can't be saved, its claims stay listed" {
   with_server(() => {
-    start_winter_sale()
+    start_sale()
     expect send("ann", "CLAIM 1 coat 5000") == "OK"
     set_disk_fault(each(:full, :error))
     wait(10s)
@@ -872,7 +858,7 @@ test "while a round can't be saved, its claims stay listed" {
 
 test "buyers who claim and ask at once each get their own list, on all of their connections" {
   with_server(() => {
-    start_winter_sale()
+    start_sale()
     expect send("tablet", as_buyer("ann")) == "OK"
     coat = "CLAIMED 1 coat 5000 coat"
     hat = "CLAIMED 1 hat 1000 hat"
@@ -1166,7 +1152,7 @@ test "a request is turned away exactly if it would go over a limit" (moves: [(Ca
 test "clients who send bursts at once each get every reply, in order" {
   set_time_limit(120s)
   with_server(() => {
-    start_winter_sale()
+    start_sale()
     expect send("tablet", as_buyer("ann")) == "OK"
     burst = "BILL ann 0\nBUYER\nOWED\n".repeat(100) + "HELLO\n"
     bills = [("ann", "OK 0 0"), ("tablet", "OK 0 0"), ("bo", "ERR denied"), ("guest", "ERR denied")]
@@ -1212,28 +1198,28 @@ const probes = "CLAIM 2 coat 4500\nCLAIM 2 winter 6570\nCLAIM 1 coat 4999\nCLAIM
 
 test "a rival can't tell what was claimed, or how often, until the round is settled" {
   with_server(() => {
-    many = "CLAIM 1 coat 5000\nCLAIM 1 winter 7200\nCLAIM 1 pair 6000"
-    seen = seen_by_bo("one", winter_rack, "CLAIM 1 hat 1000", probes, 2500ms)
+    many = "CLAIM 1 coat 5000\nCLAIM 1 winter 7200\nCLAIM 1 pair 5700"
+    seen = seen_by_bo("one", readme_rack, "CLAIM 1 hat 1000", probes, 2500ms)
     expect seen.size == 5 and seen[4] == "OK\nOK\nERR expired\nERR unissued\nOK 0"
-    expect seen_by_bo("many", winter_rack, many, probes, 2500ms) == seen
+    expect seen_by_bo("many", readme_rack, many, probes, 2500ms) == seen
   })
 }
 
 test "a buyer's list of claims doesn't show that a rival has beaten or tied one" {
   asks = "CLAIM 1 hat 1000\nCLAIM 2 coat 4500\nCLAIMS"
   with_server(() => {
-    seen = seen_by_bo("apart", winter_rack, "CLAIM 1 scarf 2000", asks, 2500ms)
+    seen = seen_by_bo("apart", readme_rack, "CLAIM 1 scarf 2000", asks, 2500ms)
     expect seen[4].ends_with("OK 2\nCLAIMED 2 coat 4500 coat\nCLAIMED 1 hat 1000 hat")
     rivals = "CLAIM 1 coat 5000\nCLAIM 1 hat 1000"
-    expect seen_by_bo("beaten", winter_rack, rivals, asks, 2500ms) == seen
+    expect seen_by_bo("beaten", readme_rack, rivals, asks, 2500ms) == seen
   })
 }
 
 test "asking for claims changes no tick and no sale" {
   with_server(() => {
     claims = "CLAIM 1 hat 1000\nCLAIM 2 coat 4500"
-    quiet = seen_by_bo("quiet", winter_rack, "CLAIM 1 coat 5000", claims, 5s)
-    asking = seen_by_bo("asking", winter_rack, "CLAIM 1 coat 5000\nCLAIMS", "{claims}\nCLAIMS", 5s)
+    quiet = seen_by_bo("quiet", readme_rack, "CLAIM 1 coat 5000", claims, 5s)
+    asking = seen_by_bo("asking", readme_rack, "CLAIM 1 coat 5000\nCLAIMS", "{claims}\nCLAIMS", 5s)
     expect sold_lines(quiet.join("\n"))
       == ["SOLD 1 ann 1 coat 5000 coat", "SOLD 2 bo 1 hat 1000 hat"]
     expect asking[0] == quiet[0] and asking.size == quiet.size
@@ -1243,15 +1229,15 @@ test "asking for claims changes no tick and no sale" {
 
 test "a rival can't tell that there was a claim until a tick is held back" {
   with_server(() => {
-    seen = seen_by_bo("none", winter_rack, "SALES 0", probes, 2s)
-    expect seen_by_bo("one", winter_rack, "CLAIM 1 coat 5000", probes, 2s) == seen
+    seen = seen_by_bo("none", readme_rack, "SALES 0", probes, 2s)
+    expect seen_by_bo("one", readme_rack, "CLAIM 1 coat 5000", probes, 2s) == seen
   })
 }
 
 // The owner accepts this.
 test "a rival who sees that a tick is held back can still claim on the last one" {
   with_server(() => {
-    start_winter_sale()
+    start_sale()
     expect send("ann", "CLAIM 1 coat 5000") == "OK"
     wait(1900ms)
     expect send("bo", "WATCH").starts_with("OK\nTICK 2 ")
@@ -1266,15 +1252,15 @@ test "a buyer can't tell where the floors are until a price reaches one" {
     "GARMENT hat 1000 0 100",
     "GARMENT scarf 2000 0 100",
     "BUNDLE winter 10 coat hat scarf",
-    "SET pair 0 coat hat",
+    "SET pair 5 coat hat",
   ]
   guesses = "CLAIM 2 coat 2999\nCLAIM 3 coat 3000\nCLAIM 3 winter 1\nSALES 0"
   with_server(() => {
-    seen = seen_by_bo("floors", winter_rack, "CLAIM 1 scarf 2000", guesses, 5s)
+    seen = seen_by_bo("floors", readme_rack, "CLAIM 1 scarf 2000", guesses, 5s)
     other = seen_by_bo("none", without_floors, "CLAIM 1 scarf 2000", guesses, 5s)
     expect seen.any(text => text.contains("SOLD 1 ann"))
 
-    // The first price that a floor holds up is the repriced bundle's, in tick 5.
+    // The first prices that a floor holds up are the bundles', in tick 5.
     expect seen.find_where(text => text.contains("TICK 5")) is some(at)
       and seen[..at] == other[..at]
       and seen[at].contains("OFFER winter 3500")
@@ -1304,7 +1290,7 @@ fn stop_and_restart(meanwhile: fn(), flags: List<Text> = []) {
 test "while the server waits for half a line, no price falls and no tick can be won unseen" {
   with_server(() => {
     restart_with(["--tick", "200ms"])
-    start_show()
+    start_sale()
     _ = write_bytes("ann", "CLAIM 5 coat 30", 1ms)
     stop_and_restart(() => {
       wait(800ms)
@@ -1320,7 +1306,7 @@ test "a stop voids a claim, unless the seller pauses and lets its round be settl
   pauses_first = each(false, true)
   with_server(() => {
     restart_with(["--tick", "200ms"])
-    start_show()
+    start_sale()
     expect write_bytes("ann", "CLAIM 1 coat 5000\nCLA", 10ms).bytes() == "OK\n"
     if pauses_first {
       expect send("seller", "PAUSE") == "OK"
@@ -1343,7 +1329,7 @@ data LastMoments { sync: Tenths, has_claims: Bool, command_at: Tenths, stop_at: 
 // isn't killed stays up for as long as it can.
 fn left_after(moments: LastMoments, folder: Str, stop: fn()) -> Text {
   restart_with(["--data", folder])
-  start_show()
+  start_sale()
   started = checkpoint().at - 100
   set_disk_fault(:slow(100ms * moments.sync), optional: true)
   if moments.has_claims { expect send("ann", "CLAIM 1 hat 1000") == "OK" }
@@ -1361,7 +1347,7 @@ fn left_after(moments: LastMoments, folder: Str, stop: fn()) -> Text {
   stop()
   restart_with(["--data", folder])
   news = send("late", "WATCH")
-  for name in ["seller", "ann", "bo", "screen", "late"] { close(name) }
+  for name in ["seller", "ann", "bo", "cy", "screen", "late"] { close(name) }
   news.lines().filter(line => line.starts_with("SOLD") or line.starts_with("OFFER coat")).join("\n")
 }
 
@@ -1392,7 +1378,7 @@ test "at SIGTERM, a tick or a round that's being saved is kept, and one that's w
 
 test "a restart voids the claims that weren't settled, and expires their ticks" {
   with_server(() => {
-    start_winter_sale()
+    start_sale()
     expect send("ann", "CLAIM 1 coat 5000") == "OK"
     kill()
     start([])
@@ -1407,9 +1393,9 @@ test "a restart voids the claims that weren't settled, and expires their ticks" 
 test "whatever fails, a round is saved whole or not at all, and an announced sale is kept" {
   set_time_limit(120s)
   with_server(() => {
-    start_winter_sale()
-    _ = send("screen", "WATCH")
-    expect send("ann", "CLAIM 1 pair 6000") == "OK"
+    start_sale()
+    _ = receive("screen")
+    expect send("ann", "CLAIM 1 pair 5700") == "OK"
     expect send("bo", "CLAIM 1 scarf 2000") == "OK"
     announced = simulate(() => sold_lines(receive_until("screen", "PAUSED")))
 
@@ -1417,7 +1403,7 @@ test "whatever fails, a round is saved whole or not at all, and an announced sal
     start([])
     news = send("after", "WATCH")
     was_saved =
-      news == "OK\nSOLD 1 ann 1 pair 6000 coat hat\nSOLD 2 bo 1 scarf 2000 scarf\nPAUSED 0"
+      news == "OK\nSOLD 1 ann 1 pair 5700 coat hat\nSOLD 2 bo 1 scarf 2000 scarf\nPAUSED 0"
     was_dropped = news.starts_with("OK\nPAUSED 5\n")
     expect was_saved or (was_dropped and announced.is_empty())
   })
@@ -1425,8 +1411,8 @@ test "whatever fails, a round is saved whole or not at all, and an announced sal
 
 test "while the disk is full no sale is announced, and the round is settled once there's room" {
   with_server(() => {
-    start_winter_sale()
-    _ = send("screen", "WATCH")
+    start_sale()
+    _ = receive("screen")
     expect send("ann", "CLAIM 1 coat 5000") == "OK"
     set_disk_fault(:full)
     wait(10s)
@@ -1441,8 +1427,8 @@ test "while the disk is full no sale is announced, and the round is settled once
 
 test "a slow disk doesn't shorten the time in which a tick can be quoted" {
   with_server(() => {
-    start_winter_sale()
-    _ = send("screen", "WATCH")
+    start_sale()
+    _ = receive("screen")
     set_disk_fault(:slow(2s))
     _ = receive_until("screen", "TICK 2")
     set_disk_fault(:ok)
@@ -1453,7 +1439,7 @@ test "a slow disk doesn't shorten the time in which a tick can be quoted" {
 
 test "a claim that arrives in time counts, even if it waits for a slow disk until its tick expires" {
   with_server(() => {
-    start_winter_sale()
+    start_sale()
     set_disk_fault(:slow(2s))
     wait(1100ms)  // Tick 2 is being saved.
     expect send("ann", "CLAIM 1 coat 5000") == "OK"
@@ -1462,7 +1448,7 @@ test "a claim that arrives in time counts, even if it waits for a slow disk unti
 
 test "claims that are sent together all count, even if the first waits for a slow disk" {
   with_server(() => {
-    start_winter_sale()
+    start_sale()
     set_disk_fault(:slow(1s))
     wait(1100ms)  // Tick 2 is being saved.
     expect send("ann", "CLAIM 1 coat 5000\nCLAIM 1 hat 1000") == "OK\nOK"
@@ -1474,7 +1460,7 @@ test "claims that are sent together all count, even if the first waits for a slo
 test "a line that ends the connection waits for the replies to the claims before it" {
   (line, goodbye) = each(("HELLO", "ERR unknown"), ("x".repeat(5_000)[..], "BYE too_long"))
   with_server(() => {
-    start_winter_sale()
+    start_sale()
     set_disk_fault(:slow(1s))
     wait(1100ms)
     expect send("ann", "CLAIM 1 coat 5000\n{line}\nCLAIM 1 hat 1000") == "OK\n{goodbye}"
@@ -1485,7 +1471,7 @@ test "a line that ends the connection waits for the replies to the claims before
 
 test "a round isn't settled while a claim that arrived in time waits behind another" {
   with_server(() => {
-    start_winter_sale()
+    start_sale()
     expect send("seller", "PAUSE") == "OK"  // So the round ends when tick 1 expires.
     set_disk_fault(:slow(2s))
     _ = write_bytes("seller", "GARMENT boots 900 900 0\n", 100ms)
@@ -1498,7 +1484,7 @@ test "a round isn't settled while a claim that arrived in time waits behind anot
 
 test "a claim counts if its buyer hangs up while it waits for the disk" {
   with_server(() => {
-    start_winter_sale()
+    start_sale()
     set_disk_fault(:slow(1s))
     wait(1100ms)
     _ = write_bytes("ann", "CLAIM 1 coat 5000\nCLAIM 1 hat 1000\n", 1ms)
@@ -1510,7 +1496,7 @@ test "a claim counts if its buyer hangs up while it waits for the disk" {
 
 test "512 claims can wait on each connection, and any more are read once those are answered" {
   with_server(() => {
-    start_winter_sale()
+    start_sale()
     set_disk_fault(:slow(1s))
     wait(1100ms)
     replies = tasks.map(
@@ -1523,7 +1509,7 @@ test "512 claims can wait on each connection, and any more are read once those a
 
 test "a buyer isn't taken for idle while their claim waits for a stalled disk" {
   with_server(() => {
-    start_winter_sale()
+    start_sale()
     set_disk_fault(:slow(100s))
     wait(1100ms)
     _ = write_bytes("ann", "CLAIM 1 coat 5000\n", 1ms)
@@ -1535,7 +1521,7 @@ test "a buyer isn't taken for idle while their claim waits for a stalled disk" {
 
 test "a claim that the store can't take is told so, and the round goes on" {
   with_server(() => {
-    start_winter_sale()
+    start_sale()
     expect send("bo", "CLAIM 1 hat 1000") == "OK"
     set_disk_fault(:error)
     wait(1s)
@@ -1549,7 +1535,7 @@ test "a claim that the store can't take is told so, and the round goes on" {
 
 test "a shutdown doesn't hang on claims that wait for the disk" {
   with_server(() => {
-    start_winter_sale()
+    start_sale()
     set_disk_fault(:slow(1s))
     wait(1100ms)
     _ = write_bytes("ann", "CLAIM 1 coat 5000\nCLAIM 1 hat 1000\n", 1ms)
@@ -1637,7 +1623,7 @@ test "a claim counts exactly if it's sent in time, whatever the disk is doing or
 
 test "a watcher that stops reading holds up nobody, and later gets every sale" {
   with_server(() => {
-    start_winter_sale()
+    start_sale()
     names = List.filled_by(60, i => "{i}".pad_start(32, 'x'))
     _ = send("seller", names.map(name => "GARMENT {name} 9 9 0").join("\n"))
     _ = send("stalled", "WATCH")
