@@ -26,10 +26,14 @@ fn send(connection: Str, line: Str) -> Text {
   write_bytes(connection, "{line}\n", 5s).bytes().utf8_lossy().trim_end()
 }
 
-// Signs in on the connection of the same name.
-fn sign_in(name: Str) {
-  expect send(name, "{if name == "seller" { "SELLER" } else { "BUYER" }} {token(name)}") == "OK"
+fn sign_in_line(name: Str) -> Text {
+  "{if name == "seller" { "SELLER" } else { "BUYER" }} {token(name)}"
 }
+
+fn sign_in_on(connection: Str, name: Str) { expect send(connection, sign_in_line(name)) == "OK" }
+
+// Signs in on the connection of the same name.
+fn sign_in(name: Str) { sign_in_on(name, name) }
 
 fn reconnect(name: Str) {
   close(name)
@@ -93,6 +97,14 @@ fn start_sale() {
   _ = send("screen", "WATCH")
   expect send("seller", "START") == "OK"
 }
+
+// Call this straight after `start_sale`, once the disk has been made slow. It returns 0.2 s into
+// the save of tick 2, when tick 1 has 0.3 s left. A claim that's sent then has to wait for the
+// disk.
+fn catch_tick_2_being_saved() { wait(1100ms) }
+
+// The time is one that `checkpoint().at` would give.
+fn wait_until_ms(time: Int) { wait(Duration.from_ms(time - checkpoint().at)) }
 
 fn sold_lines(text: Str) -> List<Text> {
   text.lines().filter(line => line.starts_with("SOLD")).map(line => line)
@@ -529,7 +541,7 @@ fn cancel_during_tick_3() -> Int {
 
 // Watchers must get only the cancellation until tick 3 expires. This returns what they get then.
 fn news_after_tick_3(shown_at: Int) -> Text {
-  wait(Duration.from_ms(shown_at + 1350 - checkpoint().at))
+  wait_until_ms(shown_at + 1350)
   expect receive("screen") == "CANCELED 1\n"
   receive("screen")
 }
@@ -578,7 +590,7 @@ test "canceling a sale from a rack that was cleared only takes it off the bill" 
   })
 }
 
-test "a garment from before this version starts again from the price that was saved then" {
+test "a garment from before there were payments starts again from the price that was saved then" {
   with_server(() => {
     open_old_show()
     for line in ["CANCEL 1", "START"] { expect send("seller", line) == "OK" }
@@ -614,7 +626,7 @@ test "a sale that's marked and canceled at once is either paid or put back, and 
   with_server(() => {
     play_show()
     requests = [("a", "PAID 1"), ("b", "CANCEL 1"), ("c", "CANCEL 1")]
-    for (name, _) in requests { expect send(name, "SELLER {token("seller")}") == "OK" }
+    for (name, _) in requests { sign_in_on(name, "seller") }
     replies = simulate(only: [], () => tasks.map(requests, ((name, line)) => send(name, line)))
     expect (replies, receive("screen"))
       == if replies[0] == "OK" {
@@ -669,19 +681,27 @@ fn events_in(text: Str) -> List<Text> {
     .map(line => line)
 }
 
+// Returns the number of the tick whose board begins on the second line.
+fn tick_after_first_line(text: Str) -> Text { text.lines()[1].words().list()[1] }
+
+// Runs a sale until "stalled", who watches but doesn't read, can be sent no more. Ann then watches
+// too, and this returns the tick that she's shown. By then the prices are at their floors.
+fn stall_a_watcher() -> Text {
+  start_sale()
+  names = List.filled_by(60, i => "{i}".pad_start(32, 'x'))
+  _ = send("seller", names.map(name => "GARMENT {name} 9 9 0").join("\n"))
+  _ = send("stalled", "WATCH")
+  wait(20s)  // That's more boards than its socket can hold.
+  tick_after_first_line(send("ann", "WATCH"))
+}
+
 test "a watcher that stops reading later gets every sale and cancellation, in order" {
   with_server(() => {
-    start_sale()
-    names = List.filled_by(60, i => "{i}".pad_start(32, 'x'))
-    _ = send("seller", names.map(name => "GARMENT {name} 9 9 0").join("\n"))
-    _ = send("stalled", "WATCH")
-    wait(20s)  // That's more boards than its socket can hold.
-
-    tick = send("ann", "WATCH").lines()[1].words().list()[1]
+    tick = stall_a_watcher()
     expect send("ann", "CLAIM {tick} coat 3000\nCLAIM {tick} hat 500") == "OK\nOK"
     _ = receive_until("ann", "SOLD")
     expect send("seller", "CANCEL 2") == "OK"
-    next_tick = receive_until("ann", "TICK").lines()[1].words().list()[1]
+    next_tick = tick_after_first_line(receive_until("ann", "TICK"))
     expect send("ann", "CLAIM {next_tick} hat 1000") == "OK"
     _ = receive_until("ann", "SOLD")
     expect send("seller", "PAUSE\nCANCEL 3\nCANCEL 1") == "OK\nOK\nOK"
@@ -806,7 +826,7 @@ test "a buyer who claims every offer of a full rack gets them all in one reply" 
 test "a list of claims is for whoever was signed in when it was asked for" {
   with_server(() => {
     start_sale()
-    expect send("ann", "CLAIM 1 coat 5000\nCLAIMS\n{as_buyer("bo")}\nCLAIMS")
+    expect send("ann", "CLAIM 1 coat 5000\nCLAIMS\n{sign_in_line("bo")}\nCLAIMS")
       == "OK\nOK 1\nCLAIMED 1 coat 5000 coat\nOK\nOK 0"
   })
 }
@@ -815,7 +835,7 @@ test "a buyer who reconnects is told of a claim that was waiting for the disk, a
   with_server(() => {
     start_sale()
     set_disk_fault(:slow(2s))
-    wait(1100ms)  // Tick 2 is being saved.
+    catch_tick_2_being_saved()
     _ = write_bytes("ann", "CLAIM 1 coat 5000\n", 1ms)
     reconnect("ann")
     expect write_bytes("ann", "CLAIMS\n", 100ms).bytes() == ""
@@ -828,7 +848,7 @@ test "asking for claims on a slow disk doesn't make the next claim late" {
   with_server(() => {
     start_sale()
     set_disk_fault(:slow(1s))
-    wait(1100ms)
+    catch_tick_2_being_saved()
     asks = "CLAIM 1 coat 5000\n" + "CLAIMS\n".repeat(510) + "CLAIM 1 hat 1000\n"
     _ = write_bytes("ann", asks, 1ms)
 
@@ -859,7 +879,7 @@ test "while a round can't be saved, its claims stay listed" {
 test "buyers who claim and ask at once each get their own list, on all of their connections" {
   with_server(() => {
     start_sale()
-    expect send("tablet", as_buyer("ann")) == "OK"
+    sign_in_on("tablet", "ann")
     coat = "CLAIMED 1 coat 5000 coat"
     hat = "CLAIMED 1 hat 1000 hat"
     both = "OK 2\n{coat}\n{hat}"
@@ -998,17 +1018,15 @@ fn expect_last(connection: Str, lines: Str, replies: Str) {
   expect reply.bytes().utf8_lossy() == "{replies}\n" and reply.is_closed()
 }
 
-fn as_buyer(name: Str) -> Text { "BUYER {token(name)}" }
-
 fn fill_anns_places() {
-  for i in 0..16 { expect send("ann{i}", as_buyer("ann")) == "OK" }
+  for i in 0..16 { sign_in_on("ann{i}", "ann") }
 }
 
 test "once the guests' places are taken, only those who sign in get in" {
   with_server(() => {
     restart_with(["--guests", "2"])
     for guest in ["a", "b"] { expect send(guest, "WATCH") == watching }
-    for line in ["WATCH", "START", "SALES 0", "BUYER", "WATCH\n{as_buyer("ann")}"] {
+    for line in ["WATCH", "START", "SALES 0", "BUYER", "WATCH\n{sign_in_line("ann")}"] {
       expect_last(line, line, "BYE full")
     }
 
@@ -1054,7 +1072,7 @@ test "with --guests 0, watching takes a token" {
   with_server(() => {
     restart_with(["--guests", "0"])
     expect_last("stranger", "WATCH", "BYE full")
-    expect send("ann", "{as_buyer("ann")}\nWATCH") == "OK\n{watching}"
+    expect send("ann", "{sign_in_line("ann")}\nWATCH") == "OK\n{watching}"
   })
 }
 
@@ -1072,12 +1090,12 @@ test "--guests takes any whole number from 0 up, and nothing else" {
 test "a buyer may be signed in on 16 connections, and the seller on more" {
   with_server(() => {
     fill_anns_places()
-    expect_last("ann16", as_buyer("ann"), "BYE full")
-    expect send("ann0", as_buyer("ann")) == "OK"
-    expect send("ann1", as_buyer("bo")) == "OK"
-    expect send("ann17", as_buyer("ann")) == "OK"
-    expect_last("ann18", as_buyer("ann"), "BYE full")
-    for i in 0..20 { expect send("seller{i}", "SELLER {token("seller")}") == "OK" }
+    expect_last("ann16", sign_in_line("ann"), "BYE full")
+    sign_in_on("ann0", "ann")
+    sign_in_on("ann1", "bo")
+    sign_in_on("ann17", "ann")
+    expect_last("ann18", sign_in_line("ann"), "BYE full")
+    for i in 0..20 { sign_in_on("seller{i}", "seller") }
   })
 }
 
@@ -1087,15 +1105,15 @@ test "a connection that's turned away is first answered, and its claim stands" {
     sign_in("bo")
     stock(["GARMENT coat 5000 3000 500", "GARMENT hat 1000 500 100", "START"])
     set_disk_fault(each(:ok, :slow(1s)), optional: true)
-    wait(1100ms)  // On a slow disk, tick 2 is being saved.
-    expect_last("bo", "CLAIM 1 coat 5000\n{as_buyer("ann")}\nCLAIM 1 hat 1000", "OK\nBYE full")
+    catch_tick_2_being_saved()  // On a sound disk, it's been saved by then.
+    expect_last("bo", "CLAIM 1 coat 5000\n{sign_in_line("ann")}\nCLAIM 1 hat 1000", "OK\nBYE full")
     wait(5s)
     expect send("seller", "SALES 0") == "OK 1\nSALE 1 bo 1 coat 5000 coat"
   })
 }
 
 test "of those who ask at once for the last place, exactly one gets it" {
-  (line, welcome) = each(("WATCH", watching), (as_buyer("ann")[..], "OK"))
+  (line, welcome) = each(("WATCH", watching), (sign_in_line("ann")[..], "OK"))
   with_server(() => {
     restart_with(["--guests", "1"])
     fill_anns_places()
@@ -1113,7 +1131,7 @@ test "a request is turned away exactly if it would go over a limit" (moves: [(Ca
   set_time_limit(120s)
   with_server(() => {
     restart_with(["--guests", "2"])
-    for i in 0..14 { expect send("ann{i}", as_buyer("ann")) == "OK" }
+    for i in 0..14 { sign_in_on("ann{i}", "ann") }
 
     var holders = Map<Caller, Text>()
     for (caller, move) in moves {
@@ -1122,9 +1140,9 @@ test "a request is turned away exactly if it would go over a limit" (moves: [(Ca
         :watch => ("WATCH", current, "OK")
         :start => ("START", current, if current == "seller" { "ERR empty" } else { "ERR denied" })
         :malformed => ("BUYER", current, "ERR bad")
-        :as_ann => (as_buyer("ann"), "ann", "OK")
-        :as_bo => (as_buyer("bo"), "bo", "OK")
-        :as_seller => ("SELLER {token("seller")}", "seller", "OK")
+        :as_ann => (sign_in_line("ann"), "ann", "OK")
+        :as_bo => (sign_in_line("bo"), "bo", "OK")
+        :as_seller => (sign_in_line("seller"), "seller", "OK")
         :wrong_token => ("BUYER guess", "nobody", "ERR token")
         :unknown => ("HELLO", "nobody", "ERR unknown")
         :hang_up => {
@@ -1153,7 +1171,7 @@ test "clients who send bursts at once each get every reply, in order" {
   set_time_limit(120s)
   with_server(() => {
     start_sale()
-    expect send("tablet", as_buyer("ann")) == "OK"
+    sign_in_on("tablet", "ann")
     burst = "BILL ann 0\nBUYER\nOWED\n".repeat(100) + "HELLO\n"
     bills = [("ann", "OK 0 0"), ("tablet", "OK 0 0"), ("bo", "ERR denied"), ("guest", "ERR denied")]
     simulate(only: [], () => _ = tasks.map(bills, ((name, bill)) => {
@@ -1185,7 +1203,7 @@ fn seen_by_bo(
   // These times fall between the ticks and their expiries, since a scene's own timing wanders by a
   // few milliseconds.
   for ms in 700..end.ms() by 500 {
-    wait(Duration.from_ms(started + ms - checkpoint().at))
+    wait_until_ms(started + ms)
     seen.push(send("bo", bos_lines))
   }
 
@@ -1337,12 +1355,12 @@ fn left_after(moments: LastMoments, folder: Str, stop: fn()) -> Text {
 
   // These fall between the ticks, and between the ends of the saves.
   if moments.command_at <= moments.stop_at {
-    wait(Duration.from_ms(started + 330 + 100 * moments.command_at - checkpoint().at))
+    wait_until_ms(started + 330 + 100 * moments.command_at)
     _ = write_bytes("seller", "GARMENT boots 900 900 0\n", 1ms)
     if moments.has_claims { _ = write_bytes("ann", "CLAIM 1 hat 1000\n", 1ms) }
   }
 
-  wait(Duration.from_ms(started + 370 + 100 * moments.stop_at - checkpoint().at))
+  wait_until_ms(started + 370 + 100 * moments.stop_at)
   set_disk_fault(:ok)
   stop()
   restart_with(["--data", folder])
@@ -1441,7 +1459,7 @@ test "a claim that arrives in time counts, even if it waits for a slow disk unti
   with_server(() => {
     start_sale()
     set_disk_fault(:slow(2s))
-    wait(1100ms)  // Tick 2 is being saved.
+    catch_tick_2_being_saved()
     expect send("ann", "CLAIM 1 coat 5000") == "OK"
   })
 }
@@ -1450,7 +1468,7 @@ test "claims that are sent together all count, even if the first waits for a slo
   with_server(() => {
     start_sale()
     set_disk_fault(:slow(1s))
-    wait(1100ms)  // Tick 2 is being saved.
+    catch_tick_2_being_saved()
     expect send("ann", "CLAIM 1 coat 5000\nCLAIM 1 hat 1000") == "OK\nOK"
     wait(5s)
     expect send("ann", "SALES 0") == "OK 2\nSALE 1 ann 1 coat 5000 coat\nSALE 2 ann 1 hat 1000 hat"
@@ -1462,7 +1480,7 @@ test "a line that ends the connection waits for the replies to the claims before
   with_server(() => {
     start_sale()
     set_disk_fault(:slow(1s))
-    wait(1100ms)
+    catch_tick_2_being_saved()
     expect send("ann", "CLAIM 1 coat 5000\n{line}\nCLAIM 1 hat 1000") == "OK\n{goodbye}"
     wait(5s)
     expect send("bo", "SALES 0") == "OK 1\nSALE 1 ann 1 coat 5000 coat"
@@ -1486,7 +1504,7 @@ test "a claim counts if its buyer hangs up while it waits for the disk" {
   with_server(() => {
     start_sale()
     set_disk_fault(:slow(1s))
-    wait(1100ms)
+    catch_tick_2_being_saved()
     _ = write_bytes("ann", "CLAIM 1 coat 5000\nCLAIM 1 hat 1000\n", 1ms)
     close("ann")
     wait(5s)
@@ -1498,7 +1516,7 @@ test "512 claims can wait on each connection, and any more are read once those a
   with_server(() => {
     start_sale()
     set_disk_fault(:slow(1s))
-    wait(1100ms)
+    catch_tick_2_being_saved()
     replies = tasks.map(
       ["ann", "bo", "cy"],
       name => send(name, "CLAIM 1 hat 1000\n".repeat(513) + "SALES 0"),
@@ -1511,7 +1529,7 @@ test "a buyer isn't taken for idle while their claim waits for a stalled disk" {
   with_server(() => {
     start_sale()
     set_disk_fault(:slow(100s))
-    wait(1100ms)
+    catch_tick_2_being_saved()
     _ = write_bytes("ann", "CLAIM 1 coat 5000\n", 1ms)
     set_disk_fault(:ok)
     wait(110s)
@@ -1537,7 +1555,7 @@ test "a shutdown doesn't hang on claims that wait for the disk" {
   with_server(() => {
     start_sale()
     set_disk_fault(:slow(1s))
-    wait(1100ms)
+    catch_tick_2_being_saved()
     _ = write_bytes("ann", "CLAIM 1 coat 5000\nCLAIM 1 hat 1000\n", 1ms)
     since = checkpoint()
     send_sigterm()
@@ -1573,7 +1591,7 @@ test "a claim counts exactly if it's sent in time, whatever the disk is doing or
 
     for at, turn in turns {
       ms = 350 + 150 * at
-      wait(Duration.from_ms(started + ms - checkpoint().at))
+      wait_until_ms(started + ms)
       (name, asks) = match turn {
         :ann(asks) => ("ann", asks)
         :bo(asks) => ("bo", asks)
@@ -1594,7 +1612,7 @@ test "a claim counts exactly if it's sent in time, whatever the disk is doing or
           :malformed => ("CLAIM 1", "ERR bad")
           :watch => ("WATCH", "OK")
           :list_sales => ("SALES 0", "OK 0")
-          :sign_in_as_cy => ("BUYER {token("cy")}", "OK")
+          :sign_in_as_cy => (sign_in_line("cy"), "OK")
         }
 
         if ask is :sign_in_as_cy { client.buyer = "cy" }
@@ -1623,13 +1641,7 @@ test "a claim counts exactly if it's sent in time, whatever the disk is doing or
 
 test "a watcher that stops reading holds up nobody, and later gets every sale" {
   with_server(() => {
-    start_sale()
-    names = List.filled_by(60, i => "{i}".pad_start(32, 'x'))
-    _ = send("seller", names.map(name => "GARMENT {name} 9 9 0").join("\n"))
-    _ = send("stalled", "WATCH")
-    wait(20s)  // That's more boards than its socket can hold.
-
-    tick = send("ann", "WATCH").lines()[1].words().list()[1]
+    tick = stall_a_watcher()
     expect send("ann", "CLAIM {tick} coat 3000") == "OK"
     sale = "SOLD 1 ann {tick} coat 3000 coat"
     expect sold_lines(receive_until("ann", "SOLD")) == [sale]
