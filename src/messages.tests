@@ -1,6 +1,13 @@
 import server/store
 import ./terms { Price }
 
+// Picks out the sales and cancellations from what a watcher was sent, for other modules' tests.
+pub fn events_in(news: Str) -> List<Text> {
+  news.lines()
+    .filter(line => line.starts_with("SOLD") or line.starts_with("CANCELED"))
+    .map(line => line)
+}
+
 test "sales are listed a hundred at a time" {
   var sales: Sales = store.Table()
   for number in 1..=101 {

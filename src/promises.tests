@@ -1,11 +1,9 @@
 // Plays generated rounds on the server's state, and compares each buyer's list of claims with a
 // plain model that's written from the rules. The model only knows what a watcher is sent.
 import ./auction { Timing }
-import ./commands
 import ./entry { Entry }
 import ./messages
-import ./protocol
-import ./state { State }
+import ./state { State, run_command }
 
 // ## The model
 
@@ -72,11 +70,6 @@ type Show {
   round: List<Made> = [],
 }
 
-fn Show.command(edit self, line: Str) {
-  :manage(command) = protocol.parse(line.bytes) else panic("it's a seller's command")
-  @state.update(auction => commands.carry_out(command, edit auction))
-}
-
 fn Show.wait(edit self, time: Duration) {
   sale_count = @state.sales.size()
   @now += time
@@ -99,7 +92,7 @@ fn Show.send_claims(edit self, wishes: [(Buyer, Age)], extra: Int) {
 test "each buyer's list of claims follows the model" (steps: [Step; 40]) {
   var show = Show { state: state.empty() }
   show.state.set_up(Timing { tick: 1s, lag: 1500ms }, List.filled(32, 0))
-  for line in stock { show.command(line) }
+  for line in stock { run_command(edit show.state, line) }
   show.wait(0s)
   for step in steps {
     match step {
@@ -107,7 +100,9 @@ test "each buyer's list of claims follows the model" (steps: [Step; 40]) {
       :wrong_price(buyer, age) => show.send_claims([(buyer, age)], 1)
       :wait(is_long) => show.wait(if is_long { 2s } else { 1s })
       :cancel(place) => show.state.cancel_sale(show.state.sales.size() - place) catch :missing {}
-      :command(is_start) => show.command(if is_start { "START" } else { "PAUSE" }) catch :empty {}
+      :command(is_start) => {
+        run_command(edit show.state, if is_start { "START" } else { "PAUSE" }) catch :empty {}
+      }
     }
 
     for buyer in Buyer.all {

@@ -1,11 +1,9 @@
 // Plays generated shows on the server's state, with marks and cancellations at any moment, and
 // compares what clients would be sent with a plain model that's written from the rules.
 import ./auction { Quote, Timing }
-import ./commands
 import ./entry { Entry }
-import ./messages
-import ./protocol
-import ./state { State }
+import ./messages { events_in }
+import ./state { State, run_command }
 import ./terms { Name }
 import ./watcher { Watcher }
 
@@ -89,23 +87,18 @@ type Step =
 
 type Show { state: State, model: Model = Model {}, now: MonotonicTime }
 
-fn Show.command(edit self, line: Str) {
-  :manage(command) = protocol.parse(line.bytes) else panic("it's a seller's command")
-  @state.update(auction => commands.carry_out(command, edit auction))
-}
-
 // Every rack has the same names, at higher prices than the last.
 fn Show.next_rack(edit self) {
-  @command("CLEAR")
+  run_command(edit @state, "CLEAR")
   @model.rack += 1
   @model.items.clear()
   for at, name in ["a", "b", "c"] {
     start = 100 * @model.rack + 10 * at
-    @command("GARMENT {name} {start} {start - 30} 13")
+    run_command(edit @state, "GARMENT {name} {start} {start - 30} 13")
     @model.items.push(Item { name, start, floor: start - 30, drop: 13, price: start })
   }
 
-  for line in ["BUNDLE all 10 a b c", "SET pair 5 a b"] { @command(line) }
+  for line in ["BUNDLE all 10 a b c", "SET pair 5 a b"] { run_command(edit @state, line) }
 }
 
 fn Show.cancel(edit self, number: Int) {
@@ -133,9 +126,9 @@ fn Show.mark(edit self, numbers: [Int], is_paid: Bool) {
 fn Show.play_round(edit self, buyer: Name, place: Int, canceled: Int?) {
   lots = @model.lots()
   if lots.is_empty() { return }
-  @command("START")
+  run_command(edit @state, "START")
   @state.advance(@now)
-  @command("PAUSE")
+  run_command(edit @state, "PAUSE")
   for edit item in @model.items { item.price = max(item.price - item.drop, item.floor) }
 
   tick = @state.auction().rack.last_tick
@@ -179,12 +172,6 @@ fn Show.expect_accounts(self) {
   expect messages.debts(@state.sales) == "OK {debts.size}\n{debts.join("")}"
 }
 
-fn events_in(news: Str) -> List<Text> {
-  news.lines()
-    .filter(line => line.starts_with("SOLD") or line.starts_with("CANCELED"))
-    .map(line => "{line}\n")
-}
-
 test "bills, boards and every watcher's news follow the model" (steps: [Step; 30]) {
   var show = Show { state: state.empty(), now: MonotonicTime.distant_past() }
   show.state.set_up(Timing { tick: 1s, lag: 500ms }, List.filled(32, 0))
@@ -208,5 +195,5 @@ test "bills, boards and every watcher's news follow the model" (steps: [Step; 30
   }
 
   heard.add(slow.catch_up(show.state))
-  expect events_in(heard) == show.model.events.map(event => event.1)
+  expect events_in(heard).map(line => "{line}\n") == show.model.events.map(event => event.1)
 }

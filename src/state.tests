@@ -1,10 +1,18 @@
 // These tests break each of the store's rules on purpose, which the auction never does.
+import ./commands
+import ./protocol
 import ./rack { Garment }
 import ./sales { Status }
 import ./terms { Name, Price }
 
 // Lets other modules' tests make a State.
 pub fn empty() -> State { State {} }
+
+// Lets them carry out one of the seller's commands on it.
+pub fn run_command(edit state: State, line: Str) {
+  :manage(command) = protocol.parse(line.bytes) else panic("it's a seller's command")
+  state.update(auction => commands.carry_out(command, edit auction))
+}
 
 fn sale(garments: List<Name>, price: Price, rack: Int = 1) -> Sale {
   Sale { rack, buyer: "ann", tick: 1, offer: "any", price, garments }

@@ -80,9 +80,3 @@ pub fn wait_until_ms(time: Int) { wait(Duration.from_ms(time - checkpoint().at))
 pub fn sold_lines(text: Str) -> List<Text> {
   text.lines().filter(line => line.starts_with("SOLD")).map(line => line)
 }
-
-pub fn events_in(text: Str) -> List<Text> {
-  text.lines()
-    .filter(line => line.starts_with("SOLD") or line.starts_with("CANCELED"))
-    .map(line => line)
-}

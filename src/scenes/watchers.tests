@@ -1,6 +1,7 @@
 // What watchers are sent, however late they come or slowly they read.
 import server/scenarios { wait }
-import ./helpers { events_in, receive, receive_until, send, sold_lines, start_sale, with_server }
+import ../messages { events_in }
+import ./helpers { receive, receive_until, send, sold_lines, start_sale, with_server }
 
 with scenarios
 
