@@ -60,12 +60,12 @@ pub const readme_rack = [
   "SET pair 5 coat hat",
 ]
 
-// Signs in the buyers and starts the sale, with "screen" watching. Tick 1 is 100 ms old when this
-// returns.
-pub fn start_sale() {
-  stock(readme_rack)
+// Signs in the buyers and starts the sale, with one connection watching. Tick 1 is 100 ms old when
+// this returns.
+pub fn start_sale(rack: [Str] = readme_rack, watcher: Str = "screen") {
+  stock(rack)
   for name in ["ann", "bo", "cy"] { sign_in(name) }
-  _ = send("screen", "WATCH")
+  _ = send(watcher, "WATCH")
   expect send("seller", "START") == "OK"
 }
 

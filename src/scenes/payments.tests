@@ -1,7 +1,7 @@
 // Bills, and marking sales as paid.
 import server/scenarios { wait }
 import ./finished_show { open_old_show, play_show, show_news }
-import ./helpers { receive, send, sign_in, with_server }
+import ./helpers { receive, receive_until, send, sign_in, sold_lines, start_sale, with_server }
 
 with scenarios
 
@@ -53,6 +53,19 @@ test "a sale can be marked when a garment of the same name has a higher floor on
     for line in ["CLEAR", "GARMENT hat 9000 8000 0", "PAID 2", "UNPAID 2"] {
       expect send("seller", line) == "OK"
     }
+  })
+}
+
+test "a bundle can be won for nothing, and is owed for until it's marked" {
+  with_server(() => {
+    rack = ["GARMENT sock 300 0 100", "GARMENT cap 200 0 100", "BUNDLE free 100 sock cap"]
+    start_sale(rack, watcher: "ann")
+    _ = receive("ann")
+    expect send("ann", "CLAIM 1 free 0") == "OK"
+    expect sold_lines(receive_until("ann", "SOLD")) == ["SOLD 1 ann 1 free 0 sock cap"]
+    expect send("seller", "OWED") == "OK 1\nOWES ann 0 1"
+    expect send("seller", "PAID 1") == "OK"
+    expect send("seller", "OWED") == "OK 0"
   })
 }
 

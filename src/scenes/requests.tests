@@ -1,7 +1,7 @@
 // Which requests are refused, and how a connection's lines are read.
 import tasks
 import server/scenarios { write_bytes, write_bytes_until }
-import ./helpers { reconnect, send, sign_in, sign_in_on, start_sale, with_server }
+import ./helpers { reconnect, send, sign_in, sign_in_line, sign_in_on, start_sale, with_server }
 
 with scenarios
 
@@ -31,6 +31,17 @@ test "a line that isn't a command closes the connection, and the lines after it 
     expect reply.is_closed()
     reconnect("seller")
     expect send("seller", "GARMENT coat 5000 3000 500") == "OK"
+  })
+}
+
+test "a request may have CR LF, extra white space and leading zeros, but can't be empty" {
+  with_server(() => {
+    start_sale(watcher: "ann")
+    expect send("phone", "{sign_in_line("ann")}\r") == "OK"
+    expect send("phone", "  CLAIM\t01  coat 05000 \r") == "OK"
+    expect send("phone", "CLAIMS\r") == "OK 1\nCLAIMED 1 coat 5000 coat"
+    reply = write_bytes("phone", "\r\n", 1s)
+    expect reply.bytes() == "ERR unknown\n" and reply.is_closed()
   })
 }
 

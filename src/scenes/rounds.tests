@@ -1,7 +1,9 @@
 // Who wins a round.
 import tasks
 import server/scenarios { close, wait }
-import ./helpers { restart_with, send, sign_in, sold_lines, start_sale, with_server }
+import ./helpers {
+  receive, receive_until, restart_with, send, sign_in, sold_lines, start_sale, with_server,
+}
 
 with scenarios
 
@@ -30,6 +32,19 @@ test "of buyers who claim one garment at once, exactly one gets it" {
     })
 
     expect sold_lines(send("late", "WATCH")) is [line] and line.ends_with(" 1 coat 5000 coat")
+  })
+}
+
+test "of two bundles that bring in the same, the one whose garments hang earlier wins" {
+  claims = [("ann", "CLAIM 1 right 2000"), ("bo", "CLAIM 1 left 2000")]
+  first = each(0, 1)
+  with_server(() => {
+    garments = ["GARMENT a 1000 0 100", "GARMENT b 1000 0 100", "GARMENT c 1000 0 100"]
+    start_sale(garments + ["SET right 0 b c", "SET left 0 a b"], watcher: "ann")
+    _ = receive("ann")
+    for (name, line) in [claims[first], claims[1 - first]] { expect send(name, line) == "OK" }
+    expect receive_until("ann", "TICK 2").starts_with("TICK 2 5\n")
+    expect receive_until("ann", "TICK 3") == "SOLD 1 bo 1 left 2000 a b\nTICK 3 1\nOFFER c 800 c\n"
   })
 }
 
