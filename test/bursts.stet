@@ -1,11 +1,13 @@
 // Has a crowd send bursts of requests to the built server, just before a buyer claims with 0.4 s to
-// spare. A scene can't show this, since work takes no time there. It runs in an empty folder, with
-// the program's path in PROGRAM and a free port in PORT. It needs a limit of 20,000 open files.
+// spare. A scene can't show this, since work takes no time there. It needs a limit of 20,000
+// open files.
 import clock
-import exec
 import net
-import settings
 import tasks
+import ./harness {
+  Setup, connect, expect_replies, free_port, kill, read_until, run_commands, sign_in, sold_lines,
+  start_server,
+}
 
 const max_files = 20_000
 const crowd_size = 2_000
@@ -20,55 +22,8 @@ const readme_rack: List<Text> = [
   "SET pair 5 coat hat",
 ]
 
-fn token(name: Str) -> Text { "the-secret-token-of-{name}" }
-
-// The crowd's buyers are named by numbers.
-fn start_server(port: net.Port, buyer_count: Size, flags: List<Text> = []) -> exec.Child {
-  program = Env.get("PROGRAM") else panic("PROGRAM isn't set")
-  folder = "data-{Random.below(1 << 60)}"
-  command = exec.any_program(program, ["--listen", "127.0.0.1:{port}", "--data", folder] + flags)
-  names = List.filled_by(buyer_count, i => "{i}") + ["ann", "bo"]
-  buyers = names.map(name => "{name}:{token(name)}").join(",")
-  :started(server) = exec.start(command, exec.Start {
-    output: :pipe,
-    limits: [exec.ResourceLimit { resource: :files, soft: max_files, hard: max_files }],
-    settings: [exec.any_env("SELLER_TOKEN", token("seller")), exec.any_env("BUYER_TOKENS", buyers)],
-  }) else panic("the server didn't start")
-
-  if Exec.stream(server, :output)?.next() is none { panic("the server didn't start") }
-  server
-}
-
-fn read_until(client: net.Conn, is_complete: fn(Str) -> Bool) -> Text {
-  var text = ""
-  while not is_complete(text) {
-    bytes = tasks.limit_waits(60s, () => client.next()) else panic("the connection was closed")
-    text.add(bytes.utf8_lossy())
-  }
-
-  text
-}
-
-fn expect_replies(client: net.Conn, expected: Str) {
-  text = read_until(client, text => text.size >= expected.size or not expected.starts_with(text))
-  if text != expected {
-    panic("expected {expected.first_bytes(60)}, got {text.first_bytes(60)}")
-  }
-}
-
-fn run_commands(client: net.Conn, lines: [Text]) {
-  client.add(lines.map(line => "{line}\n").join(""))
-  expect_replies(client, "OK\n".repeat(lines.size))
-}
-
-fn sign_in(port: net.Port, name: Str) -> net.Conn {
-  client = net.connect("127.0.0.1", port)
-  run_commands(client, ["{if name == "seller" { "SELLER" } else { "BUYER" }} {token(name)}"])
-  client
-}
-
 fn join_as_guest(port: net.Port) -> net.Conn {
-  client = net.connect("127.0.0.1", port)
+  client = connect(port)
   client.add("OWED\n")
   expect_replies(client, "ERR denied\n")
   client
@@ -118,11 +73,11 @@ fn wait_for_sales(seller: net.Conn) -> List<Text> {
     text.cut_text("SOLD").1 is some(rest) and (rest.contains("TICK") or rest.contains("PAUSED"))
   })
 
-  news.lines().filter(line => line.starts_with("SOLD")).map(line => line)
+  sold_lines(news)
 }
 
 fn check_higher_claim_wins(port: net.Port, buyer_count: Size, line: Str, replies: [Str]) {
-  server = start_server(port, buyer_count)
+  server = start_server(port, Setup { buyer_count, max_files })
   crowd = gather_crowd(port, buyer_count)
   (seller, ann, bo) = (sign_in(port, "seller"), sign_in(port, "ann"), sign_in(port, "bo"))
   deadline = start_sale(seller, readme_rack) + 1500ms
@@ -132,7 +87,7 @@ fn check_higher_claim_wins(port: net.Port, buyer_count: Size, line: Str, replies
   expect_replies(bo, "OK\n")
   if wait_for_sales(seller) != ["SOLD 1 bo 1 coat 5000 coat"] { panic("the wrong claim won") }
   for client in crowd { expect_burst_replies(client, replies) }
-  _ = exec.stop(server, :kill, 10s)
+  kill(server)
 }
 
 // Every request must get one of these replies. They come in this order, as the sale moves on.
@@ -145,7 +100,7 @@ fn expect_burst_replies(client: net.Conn, replies: [Str]) {
 }
 
 fn check_whole_rack_is_won(port: net.Port) {
-  server = start_server(port, 0)
+  server = start_server(port, Setup { max_files })
   crowd = gather_crowd(port, 0)
   (seller, bo) = (sign_in(port, "seller"), sign_in(port, "bo"))
   deadline = start_sale(seller, List.filled_by(64, i => "GARMENT g{i} 1000 500 100")) + 1500ms
@@ -159,7 +114,7 @@ fn check_whole_rack_is_won(port: net.Port) {
   }
 
   for client in crowd { expect_burst_replies(client, ["ERR denied\n"]) }
-  _ = exec.stop(server, :kill, 10s)
+  kill(server)
 }
 
 // The longest names and prices make the claims on a full rack as large as they can be.
@@ -182,7 +137,8 @@ const requests: List<Text> = [
 
 // Bo asks for his bill, and then claims all 84 offers in the same write.
 fn are_claims_taken(port: net.Port, buyer_count: Size, burst: Str) -> Bool {
-  server = start_server(port, buyer_count, ["--tick", "500ms", "--lag", "0s"])
+  flags: List<Text> = ["--tick", "500ms", "--lag", "0s"]
+  server = start_server(port, Setup { flags, buyer_count, max_files })
   crowd = gather_crowd(port, buyer_count)
   (seller, bo) = (sign_in(port, "seller"), sign_in(port, "bo"))
   parts = List.filled_by(64, i => long_name(i)).join(" ")
@@ -192,7 +148,7 @@ fn are_claims_taken(port: net.Port, buyer_count: Size, burst: Str) -> Bool {
     List.filled_by(84, i => "CLAIM 1 {long_name(i)} {if i < 64 { price } else { 64 * price }}\n")
   race(crowd, burst, bo, "BILL bo 0\n" + claims.join(""), start_sale(seller, rack) + 500ms)
   replies = read_until(bo, text => text.count("\n") >= 85)
-  _ = exec.stop(server, :kill, 10s)
+  kill(server)
   replies == "OK 0 0\n" + "OK\n".repeat(84)
 }
 
@@ -213,7 +169,7 @@ fn check_every_kind_of_burst(port: net.Port) {
 }
 
 fn main() {
-  port = settings.port("PORT") else panic("PORT isn't set")
+  port = free_port()
   check_higher_claim_wins(port, 0, "OWED", ["ERR denied\n"])
   check_higher_claim_wins(port, 125, "CLAIMS", ["OK 0\n"])
   check_higher_claim_wins(port, 125, "SALES 0", ["OK 0\n", "OK 1\nSALE 1 bo 1 coat 5000 coat\n"])

@@ -1,55 +1,25 @@
-// Tries the built server over real sockets, with a full rack, the round that's slowest to settle
-// and a crowd of watchers, and then settles up. It runs in an empty folder, with the program's path
-// in PROGRAM and a free port in PORT.
+// Sells a full rack on the built server, in the round that's slowest to settle and to a crowd of
+// watchers. It then kills the server, starts it again and settles up.
 import exec
 import net
-import settings
-import tasks
+import ./harness {
+  Setup, connect, free_port, kill, read_until, run_commands, send_lines, sign_in, sold_lines,
+  start_server,
+}
 
 const watcher_count = 300
-const seller_token: Literal = "the-secret-token-of-seller"
-const buyer_token: Literal = "the-secret-token-of-ann"
+
+// The tick is long, so that all the claims quote the first one even on a busy machine.
+const setup = Setup { flags: ["--tick", "5s"], folder: "data" }
 
 fn garment(i: Int) -> Text { "{i}".pad_start(32, 'g') }
 
 // Sends the lines, and reads until `last` has arrived.
 fn exchange(client: net.Conn, lines: [Text], last: Str) -> Text {
-  client.add(lines.map(line => "{line}\n").join("").bytes)
-  var text = ""
-  while not text.contains(last) {
-    bytes = tasks.limit_waits(60s, () => client.next()) else panic("the connection was closed")
-    text.add(bytes.utf8_lossy())
-    if text.contains("ERR") { panic("a command was refused") }
-  }
-
+  send_lines(client, lines)
+  text = read_until(client, text => text.contains(last) or text.contains("ERR"))
+  if text.contains("ERR") { panic("a command was refused") }
   text
-}
-
-fn run_commands(client: net.Conn, lines: [Text]) {
-  _ = exchange(client, lines, "OK\n".repeat(lines.size))
-}
-
-fn sold_lines(text: Str) -> List<Text> {
-  text.lines().filter(line => line.starts_with("SOLD")).map(line => line)
-}
-
-fn start_server(port: net.Port) -> exec.Child {
-  program = Env.get("PROGRAM") else panic("PROGRAM isn't set")
-
-  // The tick is long, so that all the claims quote the first one even on a busy machine.
-  command = exec.any_program(program, ["--listen", "127.0.0.1:{port}", "--tick", "5s"])
-  tokens = [
-    exec.EnvVar { name: "SELLER_TOKEN", value: "{seller_token}" },
-    exec.EnvVar { name: "BUYER_TOKENS", value: "ann:{buyer_token}" },
-  ]
-  :started(server) = exec.start(command, exec.Start {
-    output: :pipe,
-    error: :inherit,
-    settings: tokens,
-  }) else panic("the server didn't start")
-
-  if Exec.stream(server, :output)?.next() is none { panic("the server didn't start") }
-  server
 }
 
 // Asks for the list without waiting for the claims' replies.
@@ -65,7 +35,6 @@ fn claim_and_look_up(buyer: net.Conn, claims: [Text]) {
 
 // Marks every sale with the longest line that's allowed, and then puts the whole rack back.
 fn settle_up(seller: net.Conn, watcher: net.Conn, sale_count: Int) {
-  run_commands(seller, ["SELLER {seller_token}"])
   numbers = List.filled_by(sale_count, i => " {i + 1}").join("")
   _ = exchange(seller, ["OWED"], "OK 1\nOWES ann 64000 {sale_count}\n")
   repeats = " 1".repeat((4_096 - "PAID{numbers}".size) / 2)
@@ -77,12 +46,12 @@ fn settle_up(seller: net.Conn, watcher: net.Conn, sale_count: Int) {
 }
 
 fn main() {
-  port = settings.port("PORT") else panic("PORT isn't set")
-  server = start_server(port)
+  port = free_port()
+  server = start_server(port, setup)
 
   // No two bundles overlap, so any choice of them is possible. Every other one is discounted, and
   // should lose to the claims on its three garments.
-  var stock: List<Text> = ["SELLER {seller_token}"], claims = List<Text>()
+  var stock = List<Text>(), claims = List<Text>()
   for i in 0..64 {
     stock.push("GARMENT {garment(i)} 1000 100 10")
     claims.push("CLAIM 1 {garment(i)} 1000")
@@ -93,12 +62,11 @@ fn main() {
     claims.push("CLAIM 1 b{i} {3000 - 30 * (i % 2)}")
   }
 
-  seller = net.connect("127.0.0.1", port)
+  seller = sign_in(port, "seller")
   run_commands(seller, stock)
-  buyer = net.connect("127.0.0.1", port)
-  run_commands(buyer, ["BUYER {buyer_token}"])
+  buyer = sign_in(port, "ann")
   var watchers = List<net.Conn>()
-  for _ in 0..watcher_count { watchers.push(net.connect("127.0.0.1", port)) }
+  for _ in 0..watcher_count { watchers.push(connect(port)) }
   for watcher in watchers { _ = exchange(watcher, ["WATCH"], "PAUSED 84\n") }
 
   run_commands(seller, ["START"])
@@ -113,10 +81,10 @@ fn main() {
     if sold_lines(exchange(watcher, [], "PAUSED 0\n")) != sales { panic("two screens differ") }
   }
 
-  _ = exec.stop(server, :kill, 10s)
-  restarted = start_server(port)
-  latecomer = net.connect("127.0.0.1", port)
+  kill(server)
+  restarted = start_server(port, setup)
+  latecomer = connect(port)
   if sold_lines(exchange(latecomer, ["WATCH"], "PAUSED 0\n")) != sales { panic("a sale was lost") }
-  settle_up(net.connect("127.0.0.1", port), latecomer, sales.size)
+  settle_up(sign_in(port, "seller"), latecomer, sales.size)
   if exec.stop(restarted, :term, 10s) is not :exited(0) { panic("the server didn't stop cleanly") }
 }
