@@ -19,56 +19,25 @@ fn connect_and_send(port: net.Port, text: Str) -> net.Conn {
   client
 }
 
-fn can_sign_in(port: net.Port, delay: Duration) -> Bool {
-  _ = tasks.sleep(delay)
+fn gather_crowd(port: net.Port, text: Str) -> List<net.Conn> {
+  var crowd = List<net.Conn>()
+  for _ in 0..crowd_size { crowd.push(connect_and_send(port, text)) }
+  crowd
+}
+
+fn can_seller_and_bo_sign_in(port: net.Port) -> Bool {
   seller = connect_and_send(port, "{sign_in_line("seller")}\n")
   buyer = connect_and_send(port, "{sign_in_line("bo")}\n")
   first_line(seller) == "OK" and first_line(buyer) == "OK"
 }
 
-fn keep_sending(crowd: [net.Conn]) {
-  while tasks.sleep(30ms) is :woke {
-    for client in crowd { _ = Net.write(client, "x") }
-  }
-}
-
-// Returns whether the seller and Bo get in, once each of the crowd has sent `text`. The crowd never
-// hangs up, whatever it's told.
-fn has_room_despite(port: net.Port, text: Str, keeps_sending: Bool) -> Bool {
-  server = start_server(port, small_server)
-  var crowd = List<net.Conn>()
-  for _ in 0..crowd_size { crowd.push(connect_and_send(port, text)) }
-  has_room = if keeps_sending {
-    tasks.cancel_when(() => can_sign_in(port, 100ms), () => keep_sending(crowd))
-  } else {
-    can_sign_in(port, 0s)
-  }
-
-  kill(server)
-  has_room
-}
-
-// Every kind of request that a stranger or Ann can start with, followed by every kind of ending.
-fn crowd_texts() -> List<Text> {
-  openings: List<Text> = ["", "WATCH\n", "START\n", "BUYER\n", "{sign_in_line("ann")}\nWATCH\n"]
-  endings: List<Text> = [
-    "",
-    "{sign_in_line("ann")}\n",
-    "BUYER guess\n",
-    "HELLO\n",
-    "x".repeat(5_000),
-  ]
-  openings.flat_map(opening => endings.map(ending => opening + ending)) + ["GET / HTTP/1.1\r\n"]
-}
-
 fn check_guest_ceiling(port: net.Port, flags: List<Text>) {
   server = start_server(port, Setup { ..small_server, flags })
-  var crowd = List<net.Conn>()
-  for _ in 0..crowd_size { crowd.push(connect_and_send(port, "WATCH\n")) }
+  crowd = gather_crowd(port, "WATCH\n")
   replies = crowd.map(client => first_line(client))
   if replies.count(line => line == "OK") != 53 { panic("the wrong number of guests got in") }
   if replies.any(line => line != "OK" and line != "BYE full") { panic("a guest wasn't told why") }
-  if not can_sign_in(port, 0s) { panic("the guests left no room") }
+  if not can_seller_and_bo_sign_in(port) { panic("the guests left no room") }
   kill(server)
 }
 
@@ -126,7 +95,7 @@ fn start_sale_and_hang_up(port: net.Port) {
   run_commands(sign_in(port, "seller"), ["GARMENT coat 5000 3000 500", "START"])
 }
 
-fn check_seller_can_pause_full_house(port: net.Port) {
+fn check_seller_can_pause_full_server(port: net.Port) {
   server = start_server(port, small_server)
   _guests = admit_guests(port, 53)
   start_sale_and_hang_up(port)
@@ -145,12 +114,12 @@ fn check_seller_can_pause_full_house(port: net.Port) {
   kill(server)
 }
 
-// A connection that's in the audience takes no more room by signing in as a buyer.
-fn check_signing_in_to_full_house(port: net.Port) {
+// A guest or a buyer takes no more room by signing in as a buyer.
+fn check_signing_in_to_full_server(port: net.Port) {
   server = start_server(port, small_server)
   guests = admit_guests(port, 1)
   buyers = admit_buyers(port, buyer_count, 1)
-  if guests.size + buyers.size != 127 { panic("the house is the wrong size") }
+  if guests.size + buyers.size != 127 { panic("there are the wrong number of places") }
   if not admit(port, ["WATCH"]).is_empty() { panic("a guest took the seller's room") }
   if not is_accepted(buyers[0], sign_in_line("ann")) { panic("a buyer couldn't change names") }
   send_lines(guests[0], [sign_in_line("bo"), "CLAIMS"])
@@ -171,33 +140,6 @@ fn check_few_buyers_leave_room(port: net.Port) {
   kill(server)
 }
 
-// The same crowd comes to a server that guests and buyers have already filled.
-fn has_sellers_room_despite(port: net.Port, text: Str, keeps_sending: Bool) -> Bool {
-  server = start_server(port, small_server)
-  _guests = admit_guests(port, 53)
-
-  // This stops at the first who's refused, to leave the crowd as much as it can take.
-  var buyers = List<net.Conn>()
-  loop {
-    admitted = admit(port, [sign_in_line("{buyers.size}")])
-    if admitted.is_empty() { break }
-    buyers.append(admitted)
-  }
-
-  var crowd = List<net.Conn>()
-  for _ in 0..crowd_size { crowd.push(connect_and_send(port, text)) }
-  seller = tasks.cancel_when(
-    () => {
-      _ = tasks.sleep(100ms)
-      admit_seller(port, 4)
-    },
-    () => if keeps_sending { keep_sending(crowd) } else { _ = tasks.sleep(forever) },
-  )
-
-  kill(server)
-  seller.size == 4
-}
-
 // Whatever its size, the guests and one buyer leave room for another, and they all do for the
 // seller.
 fn check_room_at_size(port: net.Port, max_files: Int) {
@@ -211,28 +153,86 @@ fn check_room_at_size(port: net.Port, max_files: Int) {
   kill(server)
 }
 
-fn main() -> u8 {
+// ## Every kind of crowd
+
+// Every kind of request that a stranger or Ann can start with, followed by every kind of ending.
+fn crowd_texts() -> List<Text> {
+  as_ann = "{sign_in_line("ann")}\n"
+  openings: List<Text> = ["", "WATCH\n", "START\n", "BUYER\n", "{as_ann}WATCH\n"]
+  endings: List<Text> = ["", as_ann, "BUYER guess\n", "HELLO\n", "x".repeat(5_000)]
+  openings.flat_map(opening => endings.map(ending => opening + ending)) + ["GET / HTTP/1.1\r\n"]
+}
+
+// How the crowd finds the server, and who must still get in.
+table Filling | entitled: Str {
+  empty       | "the seller and Bo"
+  full        | "the seller's four connections"
+}
+
+// This stops at the first buyer who's refused, to leave the crowd as much as it can take.
+fn take_every_place(port: net.Port) -> List<net.Conn> {
+  guests = admit_guests(port, 53)
+  var buyers = List<net.Conn>()
+  loop {
+    admitted = admit(port, [sign_in_line("{buyers.size}")])
+    if admitted.is_empty() { break }
+    buyers.append(admitted)
+  }
+
+  buyers.append(guests)
+  buyers
+}
+
+fn keep_sending(crowd: [net.Conn]) {
+  while tasks.sleep(30ms) is :woke {
+    for client in crowd { _ = Net.write(client, "x") }
+  }
+}
+
+// Each of the crowd sends `text`, and never hangs up, whatever it's told.
+fn has_room_despite(port: net.Port, filling: Filling, text: Str, keeps_sending: Bool) -> Bool {
+  server = start_server(port, small_server)
+  _holders = if filling is :full { take_every_place(port) } else { List<net.Conn>() }
+  crowd = gather_crowd(port, text)
+  has_room = tasks.cancel_when(
+    () => {
+      if keeps_sending or filling is :full { _ = tasks.sleep(100ms) }
+      match filling {
+        :empty => can_seller_and_bo_sign_in(port)
+        :full => admit_seller(port, 4).size == 4
+      }
+    },
+    () => if keeps_sending { keep_sending(crowd) } else { _ = tasks.sleep(forever) },
+  )
+
+  kill(server)
+  has_room
+}
+
+fn check_every_kind_of_crowd(port: net.Port) {
+  var lockouts = 0
+  for text in crowd_texts() {
+    for keeps_sending in [false, true] {
+      for filling in Filling.all {
+        if has_room_despite(port, filling, text, keeps_sending) { continue }
+        crowd = "sent {text.first_bytes(70)}{if keeps_sending { " and more" } else { "" }}"
+        Log.line("the {filling} server had no room for {filling.entitled}: the crowd {crowd}")
+        lockouts += 1
+      }
+    }
+  }
+
+  if lockouts > 0 { panic("a crowd locked someone out") }
+}
+
+fn main() {
   port = free_port()
   check_guest_ceiling(port, [])
   check_guest_ceiling(port, ["--guests", "100000"])
   check_reset_frees_place(port)
-  check_seller_can_pause_full_house(port)
+  check_seller_can_pause_full_server(port)
   check_few_buyers_leave_room(port)
-  check_signing_in_to_full_house(port)
+  check_signing_in_to_full_server(port)
   for max_files in [1_024, 256, 100, 64, 48, 32] { check_room_at_size(port, max_files) }
-
-  var lockouts = 0
-  for text in crowd_texts() {
-    for keeps_sending in [false, true] {
-      if has_room_despite(port, text, keeps_sending)
-          and has_sellers_room_despite(port, text, keeps_sending) {
-        continue
-      }
-
-      Log.line("locked out by a crowd that sent {text.first_bytes(70)}, and more: {keeps_sending}")
-      lockouts += 1
-    }
-  }
-
-  if lockouts == 0 { 0 } else { 1 }
+  check_every_kind_of_crowd(port)
 }
