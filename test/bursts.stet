@@ -5,22 +5,14 @@ import clock
 import net
 import tasks
 import ./harness {
-  Setup, connect, expect_replies, free_port, kill, read_until, run_commands, sign_in, sold_lines,
-  start_server,
+  Setup, connect, expect_replies, free_port, kill, read_until, readme_rack, run_commands, sign_in,
+  sold_lines, start_server,
 }
 
 const max_files = 20_000
 const crowd_size = 2_000
 const burst_size = 1_000
 const max_write_size = 64_000  // A socket takes this much without waiting.
-
-const readme_rack: List<Text> = [
-  "GARMENT coat 5000 3000 500",
-  "GARMENT hat 1000 500 100",
-  "GARMENT scarf 2000 1000 100",
-  "BUNDLE winter 10 coat hat scarf",
-  "SET pair 5 coat hat",
-]
 
 fn join_as_guest(port: net.Port) -> net.Conn {
   client = connect(port)

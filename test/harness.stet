@@ -5,6 +5,14 @@ import net
 import settings
 import tasks
 
+pub const readme_rack: List<Text> = [
+  "GARMENT coat 5000 3000 500",
+  "GARMENT hat 1000 500 100",
+  "GARMENT scarf 2000 1000 100",
+  "BUNDLE winter 10 coat hat scarf",
+  "SET pair 5 coat hat",
+]
+
 // ## The server
 
 pub data Setup {
