@@ -11,7 +11,7 @@ import ./terms { Name }
 // A shorter token could be guessed, since a guess that comes through a proxy isn't throttled.
 const min_token_size = 16
 
-pub type Role = visitor | buyer(Name) | seller
+pub type Role = guest | buyer(Name) | seller
 
 pub type Tokens { seller: config.Tokens, buyers: config.Tokens }
 

@@ -11,7 +11,7 @@ const max_batch_size = 1_000  // Nothing else runs while a batch is entered.
 const claim_added = tasks.Notify.new()
 pub const claims_answered = tasks.Notify.new()
 
-pub shared port Inbox = Claims {
+pub shared port Inbox = ClaimQueue {
   add,
   oldest,
   answer_oldest,
@@ -23,7 +23,7 @@ pub shared port Inbox = Claims {
 }
 
 // Claims are numbered in the order that they arrive.
-pub type Claims {
+pub type ClaimQueue {
   waiting: Deque<Entry> = Deque(),  // A claim stays here until it's answered.
   answered_count: Int = 0,
   outcomes: Map<Int, Outcome?> = Map(),  // There's a key for each ticket that's still held.
@@ -37,9 +37,9 @@ pub unique type Ticket { number: Int } cleanup Inbox.forget(number)
 // as one that has just dropped. Waiting for a rival's too would show that there was one.
 pub type Lookup { pub readonly buyer: Name, last_claim: Int? }
 
-pub fn Claims.new() -> Claims { Claims {} }
+pub fn ClaimQueue.new() -> ClaimQueue { ClaimQueue {} }
 
-fn Claims.add(edit self, take entry: Entry) -> Ticket {
+fn ClaimQueue.add(edit self, take entry: Entry) -> Ticket {
   number = @answered_count + @waiting.size
   @newest[entry.buyer] = number
   @waiting.push_back(entry)
@@ -48,11 +48,11 @@ fn Claims.add(edit self, take entry: Entry) -> Ticket {
   Ticket { number }
 }
 
-fn Claims.oldest(self, max_count: Size) -> List<Entry> {
+fn ClaimQueue.oldest(self, max_count: Size) -> List<Entry> {
   List.filled_by(min(@waiting.size, max_count), at => @waiting[at])
 }
 
-fn Claims.answer_oldest(edit self, outcomes: [Outcome]) {
+fn ClaimQueue.answer_oldest(edit self, outcomes: [Outcome]) {
   for outcome in outcomes {
     @waiting.pop_front()
     if @outcomes.has(@answered_count) { @outcomes[@answered_count] = outcome }
@@ -62,17 +62,17 @@ fn Claims.answer_oldest(edit self, outcomes: [Outcome]) {
   claims_answered.wake_all()
 }
 
-fn Claims.has_any_before(self, time: MonotonicTime) -> Bool {
+fn ClaimQueue.has_any_before(self, time: MonotonicTime) -> Bool {
   @waiting.first() is some(entry) and entry.arrived_at < time
 }
 
-fn Claims.outcome(self, number: Int) -> Outcome? { try @outcomes.get(number) }
+fn ClaimQueue.outcome(self, number: Int) -> Outcome? { try @outcomes.get(number) }
 
-fn Claims.forget(edit self, number: Int) { @outcomes.swap_remove(number) }
+fn ClaimQueue.forget(edit self, number: Int) { @outcomes.swap_remove(number) }
 
-fn Claims.newest_from(self, buyer: Name) -> Int? { @newest.get(buyer) }
+fn ClaimQueue.newest_from(self, buyer: Name) -> Int? { @newest.get(buyer) }
 
-fn Claims.is_answered(self, number: Int) -> Bool { number < @answered_count }
+fn ClaimQueue.is_answered(self, number: Int) -> Bool { number < @answered_count }
 
 // Returns none while the claim is waiting.
 pub fn Ticket.outcome(self) -> Outcome? { Inbox.outcome(@number) }

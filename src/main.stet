@@ -17,8 +17,8 @@ import ./entry { Entry }
 import ./hidden_floors
 import ./inbox { Inbox, Lookup }
 import ./messages
-import ./pace { Allowances, Line }
-import ./places { Hall, Places }
+import ./pace { Allowances, Turns }
+import ./places { Occupancy, Places }
 import ./promises
 import ./replies
 import ./sealed_claims
@@ -100,12 +100,12 @@ fn main() {
   tokens = access.read_tokens()
   data: Path = options.data?.path() else "data"
   wanted_guests = options.guests?.parse_digits(10)  // One that overflows gets the ceiling too.
-  hall = Hall(talk.options.effective_max_connections(), wanted_guests)
+  occupancy = Occupancy(talk.options.effective_max_connections(), wanted_guests)
   with saved_state.Store = database.open_in(data, saved_state.Options {}),
-      Inbox = inbox.Claims(),
-      Line = semaphore.Semaphore.new(1),
-      Allowances = pace.Ledger(),
-      Places = take hall {
+      Inbox = inbox.ClaimQueue(),
+      Turns = semaphore.Semaphore.new(1),
+      Allowances = pace.AllowanceMeter(),
+      Places = take occupancy {
     timing = Timing { tick: options.tick, lag: options.lag }
     database.change(rules.no_caller(), (state, _) => state.set_up(timing, Random.bytes(32)))
     database.upkeep().run(() => run_listener(options.listen, tokens))

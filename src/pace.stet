@@ -1,7 +1,7 @@
 // Keeps busy connections from making a claim late.
 //
 // A claim is judged by when it's read, and that's after the other tasks that are ready have run. So
-// a connection with work to do waits in line, and they're let out one at a time for a short turn.
+// a connection with work to do waits in a queue, and they're let out one by one for a short turn.
 // A buyer has an allowance of work that needs no turn.
 import clock { Timer }
 import semaphore
@@ -11,9 +11,9 @@ import ./access { Role }
 import ./terms { Name }
 
 // There's one permit, which is held by the connection whose turn is next.
-pub shared port Line = semaphore.Semaphore
+pub shared port Turns = semaphore.Semaphore
 
-pub shared port Allowances = Ledger { spend }
+pub shared port Allowances = AllowanceMeter { spend }
 
 // Work is counted in the bytes of each request and reply, and some more for handling it.
 fn work_of(size: Size) -> Int { size + 128 }
@@ -29,13 +29,13 @@ const allowance = 40_000
 const never_woken = tasks.Notify.new()
 
 // When each buyer will have their whole allowance again.
-pub type Ledger { restored_at: Map<Name, MonotonicTime> = Map() }
+pub type AllowanceMeter { restored_at: Map<Name, MonotonicTime> = Map() }
 
-pub fn Ledger.new() -> Ledger { Ledger {} }
+pub fn AllowanceMeter.new() -> AllowanceMeter { AllowanceMeter {} }
 
 // Returns false if the buyer has none left. Otherwise it's all spent, even if that overdraws them,
 // since a reply's size isn't known until the work is done.
-fn Ledger.spend(edit self, buyer: Name, work: Int, now: MonotonicTime) -> Bool {
+fn AllowanceMeter.spend(edit self, buyer: Name, work: Int, now: MonotonicTime) -> Bool {
   // Nobody can use up a rival's allowance.
   claim if (old @restored_at).get(buyer) is none { result }
   claim every rival: Name {
@@ -78,9 +78,9 @@ pub fn Pace.before_reply(edit self, text: Str, role: Role, edit connection: list
 
 fn Pace.pay_for(edit self, work: Int, role: Role, edit connection: listener.Connection) {
   if @work_left < work or Clock.monotonic() >= @turn_ends {
-    if @may_skip_line(work, role) { return }
+    if @needs_no_turn(work, role) { return }
     connection.flush()
-    wait_in_line()
+    wait_for_turn()
     @work_left = work_per_turn
     @turn_ends = Clock.monotonic() + max_turn_length
   }
@@ -89,9 +89,9 @@ fn Pace.pay_for(edit self, work: Int, role: Role, edit connection: listener.Conn
 }
 
 // A burst gets no allowance, or thousands of buyers could all begin one by spending theirs.
-fn Pace.may_skip_line(self, work: Int, role: Role) -> Bool {
+fn Pace.needs_no_turn(self, work: Int, role: Role) -> Bool {
   match role {
-    :visitor => false
+    :guest => false
     :buyer(name) => not @is_bursting and Allowances.spend(name, work, Clock.monotonic())
     :seller => true
   }
@@ -110,8 +110,8 @@ fn is_burst(line: [u8], edit connection: listener.Connection) -> Bool {
 
 // This has to be a real sleep. While any task is ready, as one is after `tasks.sleep(0s)`, the
 // runtime only wakes about ten connections a millisecond.
-fn wait_in_line() {
-  semaphore.with_permit(Line, () => _ = Timer.sleep(1us)) catch _ {
+fn wait_for_turn() {
+  semaphore.with_permit(Turns, () => _ = Timer.sleep(1us)) catch _ {
     fail listener.EndReason.aborted
   }
 }

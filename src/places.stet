@@ -1,6 +1,6 @@
-// Limits how many connections the guests and each buyer may hold, and all of them together, so that
-// there's room for the others. Addresses play no part, since every client may come through one
-// proxy.
+// A connection needs a place to stay open. This limits how many places the guests and each buyer
+// may hold, and all of them together, so that there's room for the others. Addresses play no part,
+// since every client may come through one proxy.
 import ./access { Role }
 import ./terms { Name }
 
@@ -10,13 +10,13 @@ const min_for_seller = 4
 // A full listener evicts a connection that has sent nothing, but spares this many for a while.
 const max_spared = 3
 
-pub shared port Places = Hall { enter, leave }
+pub shared port Places = Occupancy { reserve, release }
 
-// The audience is the guests and the buyers.
-pub type Hall {
+// Who holds which places.
+pub type Occupancy {
   max_guests: Int,
   max_per_buyer: Int,
-  max_audience: Int,
+  max_guests_and_buyers: Int,
   taken: Map<Role, Set<Int>> = Map(),  // The numbers of the places that each role holds.
   total: Int = 0,
   next_number: Int = 0,
@@ -29,41 +29,42 @@ pub type Hall {
   claim @total == @taken.values().sum(numbers => numbers.size)
 
   // Nobody is ever over their limit.
-  claim @count(:visitor) <= @max_guests
+  claim @count(:guest) <= @max_guests
   claim every name: Name { @count(:buyer(name)) <= @max_per_buyer }
-  claim @total - @count(:seller) <= @max_audience
+  claim @total - @count(:seller) <= @max_guests_and_buyers
 
   // The limits never change.
   claim every method {
     @max_guests == old @max_guests
       and @max_per_buyer == old @max_per_buyer
-      and @max_audience == old @max_audience
+      and @max_guests_and_buyers == old @max_guests_and_buyers
   }
 
 // One connection's right to stay open. It's free again once it's dropped, even by a panic.
-pub unique type Place { pub readonly role: Role, number: Int } cleanup Places.leave(role, number)
+pub unique type Place { pub readonly role: Role, number: Int } cleanup Places.release(role, number)
 
 // Returns none if there's no room. Otherwise the connection's `current` place is given up in the
-// same step, so that a guest can sign in when the house is full.
+// same step, so that a guest can sign in when the server is full.
 pub fn Place.reserve(role: Role, current: Place?) -> Place? {
-  Place { role, number: try Places.enter(role, current.map(place => (place.role, place.number))) }
+  Place { role, number: try Places.reserve(role, current.map(place => (place.role, place.number))) }
 }
 
 // How many connections may stay open for a while after they've been ended, with no place.
 pub fn max_lingering(capacity: Int) -> Int { capacity / 6 }
 
 // `capacity` is how many connections the server can hold.
-pub fn Hall.new(capacity: Int, wanted_guests: Int?) -> Hall {
+pub fn Occupancy.new(capacity: Int, wanted_guests: Int?) -> Occupancy {
   require capacity >= 0 and (wanted_guests else 0) >= 0
   claim 3 * result.max_guests <= capacity
 
   // The seller has room for four, even beside the connections that have no place.
-  claim result.max_audience == 0 or result.max_audience + capacity / 6 + 3 + 4 == capacity
-  claim if capacity >= 160 { result.max_audience >= 120 }
+  claim result.max_guests_and_buyers == 0
+    or result.max_guests_and_buyers + capacity / 6 + 3 + 4 == capacity
+  claim if capacity >= 160 { result.max_guests_and_buyers >= 120 }
 
   // The guests and one buyer leave room for another. Only a small server lowers a buyer's limit.
   claim if capacity >= 18 {
-    result.max_guests + result.max_per_buyer < result.max_audience
+    result.max_guests + result.max_per_buyer < result.max_guests_and_buyers
   }
 
   claim 1 <= result.max_per_buyer <= 16 and if capacity >= 48 { result.max_per_buyer == 16 }
@@ -72,39 +73,40 @@ pub fn Hall.new(capacity: Int, wanted_guests: Int?) -> Hall {
   max_guests = min(wanted_guests else ceiling, ceiling)
   max_audience = max(capacity - max_lingering(capacity) - max_spared - min_for_seller, 0)
   max_per_buyer = (max_audience - max_guests - 1).clamp(1, usual_max_per_buyer)
-  Hall { max_guests, max_per_buyer, max_audience }
+  Occupancy { max_guests, max_per_buyer, max_guests_and_buyers: max_audience }
 }
 
-fn Hall.has_room_for(self, role: Role, is_in_audience: Bool) -> Bool {
-  has_seat = is_in_audience or @total - @count(:seller) < @max_audience
+// `is_counted` is whether the connection already counts as one of the guests and buyers.
+fn Occupancy.has_room_for(self, role: Role, is_counted: Bool) -> Bool {
+  fits_shared_limit = is_counted or @total - @count(:seller) < @max_guests_and_buyers
   match role {
-    :visitor => has_seat and @count(role) < @max_guests
-    :buyer(_) => has_seat and @count(role) < @max_per_buyer
+    :guest => fits_shared_limit and @count(role) < @max_guests
+    :buyer(_) => fits_shared_limit and @count(role) < @max_per_buyer
     :seller => true
   }
 }
 
-fn Hall.count(self, role: Role) -> Int { @taken.get(role)?.size else 0 }
+fn Occupancy.count(self, role: Role) -> Int { @taken.get(role)?.size else 0 }
 
-fn Hall.holds(self, role: Role, number: Int) -> Bool {
+fn Occupancy.holds(self, role: Role, number: Int) -> Bool {
   @taken.get(role) is some(numbers) and numbers.has(number)
 }
 
 // Whether this is a place that the role still holds.
-spec fn Hall.is_held_by(self, place: (Role, Int)?, role: Role) -> Bool {
+spec fn Occupancy.is_held_by(self, place: (Role, Int)?, role: Role) -> Bool {
   place is some((held, number)) and held == role and @holds(role, number)
 }
 
 // Returns the new place's number. `current` is the role and the number of the one that it replaces.
-fn Hall.enter(edit self, role: Role, current: (Role, Int)?) -> Int? {
-  // Nobody is kept out but by their own limit, or by a full house that they aren't in yet.
+fn Occupancy.reserve(edit self, role: Role, current: (Role, Int)?) -> Int? {
+  // Nobody is kept out but by their own limit, or by the shared one if it doesn't count them yet.
   spec earlier = old self
-  spec is_shut_out = earlier.total - earlier.count(:seller) == earlier.max_audience
+  spec is_shut_out = earlier.total - earlier.count(:seller) == earlier.max_guests_and_buyers
     and not (current is some((held, _))
       and held is not :seller
       and earlier.is_held_by(current, held))
   claim (result is none) == match role {
-    :visitor => is_shut_out or earlier.count(role) == @max_guests
+    :guest => is_shut_out or earlier.count(role) == @max_guests
     :buyer(_) => is_shut_out or earlier.count(role) == @max_per_buyer
     :seller => false
   }
@@ -116,9 +118,9 @@ fn Hall.enter(edit self, role: Role, current: (Role, Int)?) -> Int? {
         == earlier.count(other) - (if earlier.is_held_by(current, other) { 1 } else { 0 })
   }
 
-  is_in_audience = current is some((held, number)) and held is not :seller and @holds(held, number)
-  if not @has_room_for(role, is_in_audience) { return none }
-  if current is some((held, number)) { @leave(held, number) }
+  is_counted = current is some((held, number)) and held is not :seller and @holds(held, number)
+  if not @has_room_for(role, is_counted) { return none }
+  if current is some((held, number)) { @release(held, number) }
   given = @next_number
   @next_number += 1
   @taken.get_or_insert(role, Set()).add(given)
@@ -126,7 +128,7 @@ fn Hall.enter(edit self, role: Role, current: (Role, Int)?) -> Int? {
   given
 }
 
-fn Hall.leave(edit self, role: Role, number: Int) {
+fn Occupancy.release(edit self, role: Role, number: Int) {
   // This place is freed, and no other.
   claim every other: Role, n: Int {
     @holds(other, n) == ((old self).holds(other, n) and (other != role or n != number))

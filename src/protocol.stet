@@ -16,7 +16,7 @@ pub type Request =
   | bill(buyer: Name, after: Int)
   | mark_sales(numbers: List<Int>, is_paid: Bool)
   | cancel_sale(number: Int)
-  | buy(Quote)
+  | make_claim(Quote)
   | list_claims
   | manage(SellerCommand)
 
@@ -34,7 +34,7 @@ pub fn parse(line: [u8]) -> Request fails Refusal {
     "PAID" => :mark_sales(parse_numbers(arguments), true)
     "UNPAID" => :mark_sales(parse_numbers(arguments), false)
     "CANCEL" => :cancel_sale(parse_number(only_word(arguments)))
-    "CLAIM" => :buy(parse_quote(arguments))
+    "CLAIM" => :make_claim(parse_quote(arguments))
     "CLAIMS" => without_arguments(:list_claims, arguments)
     "GARMENT" => :manage(:add_garment(parse_garment(arguments)))
     "BUNDLE" => :manage(:add_bundle(parse_bundle(:repriced, arguments)))

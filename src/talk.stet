@@ -36,10 +36,10 @@ pub const options: listener.Options = listener.Options {
 // A connection has a place from its first request until it ends.
 type Session { place: Place? = none, watcher: Watcher? = none, pace: Pace = Pace() }
 
-// The request would go over the limit on guests, on one buyer's connections or on the audience.
+// The request would go over the limit on guests, on one buyer or on guests and buyers together.
 type NoRoom {}
 
-fn Session.role(self) -> Role { @place?.role else :visitor }
+fn Session.role(self) -> Role { @place?.role else :guest }
 
 // The old place is only given up once there's a new one.
 fn Session.take_place(edit self, role: Role) {
@@ -48,7 +48,7 @@ fn Session.take_place(edit self, role: Role) {
 }
 
 fn Session.become_guest_if_new(edit self) {
-  if @place is none { @take_place(:visitor) }
+  if @place is none { @take_place(:guest) }
 }
 
 pub fn handle_connection(edit connection: listener.Connection, tokens: Tokens) {
@@ -76,7 +76,7 @@ fn Session.converse(edit self, edit connection: listener.Connection, tokens: Tok
     }
 
     if next is some(line) {
-      // A connection with no place never waits in line, where it couldn't be evicted.
+      // A connection with no place never waits for a turn, since it couldn't be evicted there.
       if @place is some(place) { @pace.before_request(line, place.role, edit connection) }
       owed.push(@reply_to(line, connection.socket, tokens))
     }
@@ -211,7 +211,7 @@ fn Session.respond(
     (old self).role() is :seller and request == :cancel_sale(number)
   }
 
-  claim before messages.sales_page(_, _) { (old self).role() is not :visitor }
+  claim before messages.sales_page(_, _) { (old self).role() is not :guest }
 
   // Only the seller and the buyer themselves are shown what a buyer owes.
   claim before messages.debts(_) { (old self).role() is :seller }
@@ -221,7 +221,9 @@ fn Session.respond(
 
   // A claim is entered as it was sent, in the name of whoever signed in, at the time it was read.
   claim before Entry.new(buyer, quote, now) {
-    (old self).role() == :buyer(buyer) and request == :buy(quote) and Clock.monotonic returned now
+    (old self).role() == :buyer(buyer)
+      and request == :make_claim(quote)
+      and Clock.monotonic returned now
   }
 
   // A buyer can only ask for their own claims, and asking enters nothing and changes nothing.
@@ -246,7 +248,7 @@ fn Session.respond(
     :sign_in_seller(token) => @take_place(tokens.sign_in_seller(socket, token))
     :sign_in_buyer(token) => @take_place(tokens.sign_in_buyer(socket, token))
     :list_sales(after) => {
-      if @role() is :visitor { fail Refusal.denied }
+      if @role() is :guest { fail Refusal.denied }
       return :ready(Message { text: messages.sales_page(database.state().sales, after) })
     }
     :list_debts => {
@@ -265,7 +267,7 @@ fn Session.respond(
       if @role() is not :seller { fail Refusal.denied }
       cancel_sale(number)
     }
-    :buy(quote) => {
+    :make_claim(quote) => {
       :buyer(name) = @role() else fail Refusal.denied
       return :awaited(Inbox.add(Entry(name, quote, Clock.monotonic())))
     }

@@ -1,5 +1,5 @@
-// Picks the winners of a round: the claims that share no garment and bring in the most. The code
-// calls a buyer's claim a bid, since `claim` is a word of the language.
+// Picks the winners of a round: the claims that share no garment and bring in the most. A claim
+// that's in a round is called a bid, as entry.stet explains.
 part proofs/winners
 
 import ./garment_set { GarmentSet, Position, overlap }

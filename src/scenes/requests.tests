@@ -8,7 +8,7 @@ with scenarios
 test "only the seller runs the sale" {
   with_server(() => {
     sign_in("ann")
-    for client in ["ann", "visitor"] {
+    for client in ["ann", "guest"] {
       for line in [
         "GARMENT coat 5000 3000 500",
         "BUNDLE b 5 coat hat",

@@ -87,6 +87,6 @@ test "a rack is only cleared once its claims are settled, and its sales stay on 
       == "OK 2\nSALE 1 ann 1 coat 5000 coat\nSALE 2 bo 2 coat 700 coat"
     expect send("ann", "SALES 1") == "OK 1\nSALE 2 bo 2 coat 700 coat"
     expect send("ann", "SALES 9223372036854775807") == "OK 0"
-    expect send("visitor", "SALES 0") == "ERR denied"
+    expect send("guest", "SALES 0") == "ERR denied"
   })
 }

@@ -37,7 +37,7 @@ test "prices fall to the floor on every screen" {
 test "a claim is refused unless a buyer quotes a live tick's price" {
   with_server(() => {
     start_sale()
-    for client in ["visitor", "seller"] { expect send(client, "CLAIM 1 coat 5000") == "ERR denied" }
+    for client in ["guest", "seller"] { expect send(client, "CLAIM 1 coat 5000") == "ERR denied" }
     expect send("ann", "CLAIM 2 coat 4500") == "ERR unissued"
     expect send("ann", "CLAIM 1 coat 4500") == "ERR price"
     wait(1s)
