@@ -43,10 +43,15 @@ pub type Occupancy {
 // One connection's right to stay open. It's free again once it's dropped, even by a panic.
 pub unique type Place { pub readonly role: Role, number: Int } cleanup Places.release(role, number)
 
-// Returns none if there's no room. Otherwise the connection's `current` place is given up in the
-// same step, so that a guest can sign in when the server is full.
-pub fn Place.reserve(role: Role, current: Place?) -> Place? {
-  Place { role, number: try Places.reserve(role, current.map(place => (place.role, place.number))) }
+// Gets a connection a place for this role, in exchange for any that it holds. Returns false, and
+// changes nothing, if there's no room.
+pub fn exchange(edit held: Place?, role: Role) -> Bool {
+  claim if result { held?.role == role } else { held?.role == (old held)?.role }
+
+  number = Places.reserve(role, held) else return false
+  earlier = replace(edit held, Place { role, number })
+  if take earlier is some(released) { released.cancel_cleanup() }  // `reserve` has freed it.
+  true
 }
 
 // How many connections may stay open for a while after they've been ended, with no place.
@@ -93,18 +98,19 @@ fn Occupancy.holds(self, role: Role, number: Int) -> Bool {
 }
 
 // Whether this is a place that the role still holds.
-spec fn Occupancy.is_held_by(self, place: (Role, Int)?, role: Role) -> Bool {
-  place is some((held, number)) and held == role and @holds(role, number)
+spec fn Occupancy.is_held_by(self, place: Place?, role: Role) -> Bool {
+  place is some(held) and held.role == role and @holds(role, held.number)
 }
 
-// Returns the new place's number. `current` is the role and the number of the one that it replaces.
-fn Occupancy.reserve(edit self, role: Role, current: (Role, Int)?) -> Int? {
+// Returns the new place's number. The connection's `current` place is freed in the same step, so
+// that a guest can sign in when every place is taken, and nobody is ever counted twice.
+fn Occupancy.reserve(edit self, role: Role, current: Place?) -> Int? {
   // Nobody is kept out but by their own limit, or by the shared one if it doesn't count them yet.
   spec earlier = old self
   spec is_shut_out = earlier.total - earlier.count(:seller) == earlier.max_guests_and_buyers
-    and not (current is some((held, _))
-      and held is not :seller
-      and earlier.is_held_by(current, held))
+    and not (current is some(held)
+      and held.role is not :seller
+      and earlier.is_held_by(current, held.role))
   claim (result is none) == match role {
     :guest => is_shut_out or earlier.count(role) == @max_guests
     :buyer(_) => is_shut_out or earlier.count(role) == @max_per_buyer
@@ -118,9 +124,9 @@ fn Occupancy.reserve(edit self, role: Role, current: (Role, Int)?) -> Int? {
         == earlier.count(other) - (if earlier.is_held_by(current, other) { 1 } else { 0 })
   }
 
-  is_counted = current is some((held, number)) and held is not :seller and @holds(held, number)
+  is_counted = current is some(held) and held.role is not :seller and @holds(held.role, held.number)
   if not @has_room_for(role, is_counted) { return none }
-  if current is some((held, number)) { @release(held, number) }
+  if current is some(held) { @release(held.role, held.number) }
   given = @next_number
   @next_number += 1
   @taken.get_or_insert(role, Set()).add(given)
@@ -128,6 +134,7 @@ fn Occupancy.reserve(edit self, role: Role, current: (Role, Int)?) -> Int? {
   given
 }
 
+// This is safe to repeat, since a cleanup that's interrupted runs again.
 fn Occupancy.release(edit self, role: Role, number: Int) {
   // This place is freed, and no other.
   claim every other: Role, n: Int {

@@ -41,10 +41,9 @@ type NoRoom {}
 
 fn Session.role(self) -> Role { @place?.role else :guest }
 
-// The old place is only given up once there's a new one.
 fn Session.take_place(edit self, role: Role) {
   if @place?.role == role { return }
-  @place = Place.reserve(role, @place) else fail NoRoom {}
+  if not places.exchange(edit @place, role) { fail NoRoom {} }
 }
 
 fn Session.become_guest_if_new(edit self) {
