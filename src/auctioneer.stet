@@ -37,13 +37,15 @@ fn advance() {
 
   now = Clock.monotonic()
   if not inbox.wait_for_claims_before(now) or listener.is_stopping() { return }
-  next_tick = database.change(rules.no_caller(), (state, _) => {
-    number = state.auction().rack.last_tick + 1
+  new_tick = database.change(rules.no_caller(), (state, _) => {
+    last_tick = state.rack.last_tick
     state.advance(now)
-    number
+    if state.rack.last_tick > last_tick { some(state.rack.last_tick) } else { none }
   })
 
+  // This is a change of its own, since a tick's time only starts once the one above is on disk.
+  number = new_tick else return
   database.change(rules.no_caller(), (state, _) => {
-    state.update(auction => auction.mark_shown(next_tick, Clock.monotonic()))
+    state.update(auction => auction.mark_shown(number, Clock.monotonic()))
   })
 }
