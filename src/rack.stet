@@ -15,11 +15,16 @@ pub data Garment {
   price: Cents,
   floor: Cents,
   drop: Cents,
-  first_asked: Cents? = none,  // The next tick fills this in, even for an older version's garment.
-} where floor <= price and price <= (first_asked else price)
+
+  // This is none while `price` is the starting price, and is set before a tick lowers that. Data
+  // from before there were payments lacks it too, so those garments start from their saved price.
+  kept_starting_price: Cents? = none,
+} where floor <= price and price <= (kept_starting_price else price)
+
+pub Garment is store.Row { kept_starting_price as "first_asked" }
 
 // The price that it was hung up with, and starts again from if it's put back.
-pub fn Garment.starting_price(self) -> Cents { @first_asked else @price }
+pub fn Garment.starting_price(self) -> Cents { @kept_starting_price else @price }
 
 // What happens to a bundle when some of its garments are sold.
 pub type BundleKind =
@@ -201,7 +206,7 @@ pub fn Rack.issue_tick(edit self) -> (Int, List<Offer>) {
 
   offers = @offers()
   for edit garment in @garments {
-    garment.first_asked = garment.starting_price()
+    garment.kept_starting_price = garment.starting_price()
     garment.price = max(garment.price - garment.drop, garment.floor)
   }
 
