@@ -1,4 +1,5 @@
-// Words what the server tells the audience. A floor is never shown.
+// Words the boards, the news and the lists that clients are sent. No line gives a floor, though a
+// price may be held up by one (hidden_floors.stet).
 import ./auction { Auction, Quote }
 import ./promises { Promise, Promises, standing }
 import ./rack { Offer, Rack }
@@ -75,7 +76,7 @@ fn listing(heading: Str, offers: [Offer], rack: Rack) -> Text {
   named_listing(heading, offers, offers.map(offer => rack.names_of(offer.garments)))
 }
 
-// This isn't given the rack, so it can't show a floor.
+// This isn't given the rack, so it can only show a floor that an offer's price does.
 fn named_listing(heading: Str, offers: [Offer], garments: [List<Name>]) -> Text {
   var text = "{heading} {offers.size}\n"
   for at, offer in offers {
