@@ -46,6 +46,6 @@ fn advance() {
   // This is a change of its own, since a tick's time only starts once the one above is on disk.
   number = new_tick else return
   database.change(rules.no_caller(), (state, _) => {
-    state.update(auction => auction.mark_shown(number, Clock.monotonic()))
+    state.edit_auction(auction => auction.mark_shown(number, Clock.monotonic()))
   })
 }

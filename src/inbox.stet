@@ -95,10 +95,13 @@ pub fn wait_for_claims_before(time: MonotonicTime) -> Bool {
 }
 
 // The clerk. It enters claims until it's canceled.
-pub fn enter_claims() {
+pub fn run_clerk() {
   while claim_added.wait_until(forever, () => not Inbox.oldest(1).is_empty()) {
     entries = Inbox.oldest(max_batch_size)
-    outcomes = database.change(rules.no_caller(), (state, _) => state.place_bids(entries)) catch e {
+    outcomes = database.change(
+      rules.no_caller(),
+      (state, _) => state.enter_claims(entries),
+    ) catch e {
       Log.line("can't enter claims: {e}")
       List.filled(entries.size, Outcome.store_failed)
     }

@@ -50,8 +50,8 @@ claim never uses State.advance except [auctioneer.advance]
 // The auction has no other way in for a command or a claim, which might skip the test of who's
 // asking.
 claim never uses talk.manage except [talk.Session.respond]
-claim never uses State.update except [talk.manage, auctioneer.advance]
-claim never uses Auction.place_bid except [State.place_bids]
+claim never uses State.edit_auction except [talk.manage, auctioneer.advance]
+claim never uses Auction.place_bid except [State.enter_claims]
 claim never uses Entry.new except [talk.Session.respond]
 
 // Nor is there another way to mark or cancel a sale, or to put its garments back.
@@ -62,7 +62,7 @@ claim never uses State.cancel_sale except [talk.cancel_sale]
 claim never uses Auction.put_back except [State.cancel_sale]
 
 // Nor to a buyer's list of claims.
-claim never uses promises.keep except [State.place_bids]
+claim never uses promises.keep except [State.enter_claims]
 claim never uses Lookup.new except [talk.Session.respond]
 claim never uses messages.claims except [replies.Reply.message]
 
@@ -77,7 +77,7 @@ fn run_listener(address: net.Address, tokens: access.Tokens) {
     port => Console.line("listening on {address.line_with_port(port)}"),
     connection => talk.handle_connection(edit connection, tokens),
     talk.send_goodbye,
-    background: () => _ = tasks.all(auctioneer.run, inbox.enter_claims),
+    background: () => _ = tasks.all(auctioneer.run, inbox.run_clerk),
   )
   if not has_listened { tasks.quit(1) }
 }

@@ -80,7 +80,7 @@ fn Show.wait(edit self, time: Duration) {
 
 fn Show.send_claims(edit self, wishes: [(Buyer, Age)], extra: Int) {
   claims = wishes.map(((buyer, age)) => (buyer, @shown[@shown.size - 1 - age % @shown.size]))
-  outcomes = @state.place_bids(claims.map(((buyer, it)) => {
+  outcomes = @state.enter_claims(claims.map(((buyer, it)) => {
     Entry(buyer.name, Quote { tick: it.tick, offer: it.offer, price: it.price + extra }, @now)
   }))
 

@@ -134,7 +134,7 @@ fn Show.play_round(edit self, buyer: Name, place: Int, canceled: Int?) {
   tick = @state.auction().rack.last_tick
   lot = lots[place % lots.size]
   quote = Quote { tick, offer: lot.name, price: lot.price }
-  expect @state.place_bids([Entry(buyer, quote, @now)]) == [:taken]
+  expect @state.enter_claims([Entry(buyer, quote, @now)]) == [:taken]
   if canceled is some(number) { @cancel(number) }
   @expect_board("TICK {tick}", lots)
 

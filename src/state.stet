@@ -1,4 +1,7 @@
-// The server's state, and the rules that every change to it has to follow.
+// The server's state, and the rules that every change to it has to follow. Its parts have the
+// changes that enter claims and record sales.
+part state/entering_claims, state/recording_sales
+
 import server/saved_state
 import server/store
 import ./auction { Auction, DrawKey, Timing }
@@ -122,192 +125,8 @@ pub fn State.cancellations_before_this_rack(self) -> Int {
   0
 }
 
-// A claim changes nothing that's saved or shown to others, so it's sealed until its round is
-// settled.
-pub fn State.place_bids(edit self, entries: [Entry]) -> List<Outcome> {
-  claim before Auction.place_bid(_, buyer, quote, time) {
-    any entry in entries {
-      entry.buyer == buyer and entry.quote == quote and entry.arrived_at == time
-    }
-  }
-
-  // Each one is taken exactly when it quotes what's on offer, and is then kept unless it's matched.
-  claim result.size == entries.size
-    and every at, entry in entries { is_judged(entry, result[at], @auction()) }
-
-  // A buyer's list only gains claims of theirs that were taken, just as they quoted them.
-  claim every buyer: Name {
-    every promise in made_by(@promises, buyer) {
-      made_by(old @promises, buyer).has(promise) or any at, entry in entries {
-        result[at] is :taken and entry.buyer == buyer and is_from(promise, entry, @auction())
-      }
-    }
-  }
-
-  // Each that's taken is on that list unless they've promised as much, whatever a rival has bid.
-  claim every at, entry in entries {
-    if result[at] is :taken { is_listed(entry, @promises, @auction()) }
-  }
-
-  claim are_honored(old @promises, @promises)
-
-  claim identical(self, State { ..old self, auctions: @auctions, promises: @promises })
-  claim if (old self).is_valid() { @is_valid() }
-
-  var auction = @auction(), outcomes = List<Outcome>()
-  for count, entry in entries {
-    invariant outcomes.size == count
-      and every at in 0..count { is_judged(entries[at], outcomes[at], auction) }
-    invariant every at in 0..count {
-      if outcomes[at] is :taken { is_listed(entries[at], @promises, auction) }
-    }
-
-    outcomes.push(place_bid(edit auction, edit @promises, entry))
-  }
-
-  @auctions.put(only_row, auction)
-  outcomes
-}
-
-// Whether the claim was refused and isn't on offer, or was taken and the round has a bid for its
-// garments that's at least as high.
-spec fn is_judged(entry: Entry, outcome: Outcome, auction: Auction) -> Bool {
-  match outcome {
-    :taken => any bid in auction.bids {
-      auction.is_on_offer(entry.quote, bid.garments, entry.arrived_at)
-        and bid.price >= entry.quote.price
-    }
-    :refused(_) => every garments: GarmentSet {
-      not auction.is_on_offer(entry.quote, garments, entry.arrived_at)
-    }
-    :store_failed => false
-  }
-}
-
-// Whether the promise has the claim's quote, and the garments that were on offer for it.
-spec fn is_from(promise: Promise, entry: Entry, auction: Auction) -> Bool {
-  promise.quote == entry.quote
-    and auction.is_on_offer(entry.quote, promise.garments, entry.arrived_at)
-}
-
-spec fn is_listed(entry: Entry, promises: Promises, auction: Auction) -> Bool {
-  any promise in made_by(promises, entry.buyer) {
-    auction.is_on_offer(entry.quote, promise.garments, entry.arrived_at)
-      and promise.quote.price >= entry.quote.price
-  }
-}
-
-fn place_bid(edit auction: Auction, edit promises: Promises, entry: Entry) -> Outcome {
-  garments = auction.place_bid(entry.buyer, entry.quote, entry.arrived_at) catch refusal {
-    return :refused(refusal)
-  }
-
-  keep(edit promises, entry.buyer, Promise { quote: entry.quote, garments })
-  :taken
-}
-
-// Whether `sales` has one more sale than `earlier` for each winner, in order and under the next
-// numbers, and is otherwise the same.
-spec fn are_recorded(winners: [Bid], rack: Rack, earlier: Sales, sales: Sales) -> Bool {
-  count = earlier.size()
-  sales.size() == count + winners.size
-    and every at, winner in winners {
-      sales.row(count + 1 + at) is some(sale) and sale.records(winner, rack)
-    }
-    and every number: Int {
-      count < number <= count + winners.size or sales.row(number) == earlier.row(number)
-    }
-}
-
-// Does whatever is due, and records any sales.
-pub fn State.advance(edit self, now: MonotonicTime) {
-  // Each winner is recorded once, and their garments leave the rack in the same change.
-  claim Auction.advance.calls.size <= 1
-  claim any Auction.advance(_, time) returned winners {
-    time == now
-      and are_recorded(winners, @rack, old @sales, @sales)
-      and @rack.sold == (old self).auction().rack.sold | garments_in(winners)
-  }
-
-  claim if (old self).is_valid() {
-    @is_valid()
-      and @rack.follows(old @rack)
-      and if @sales.size() == old @sales.size() { @rack.sold == old @rack.sold }
-  }
-
-  // The buyers' lists are emptied when the round is over, and not while it has a bid.
-  spec started = (old self).auction()
-  spec is_over = every tick in started.ticks { not started.is_live(tick, now) }
-  claim if is_over {
-    every buyer: Name { made_by(@promises, buyer).is_empty() }
-  }
-
-  claim if not is_over and not started.bids.is_empty() { identical(@promises, old @promises) }
-
-  var auction = @auction()
-  winners = auction.advance(now)
-  if auction.bids.is_empty() { @promises.clear() }  // The round is settled, or had no claims.
-  @put_auction(auction)
-  record(edit @sales, winners, @rack)
-}
-
-fn record(edit sales: Sales, winners: [Bid], rack: Rack) {
-  claim are_recorded(winners, rack, old sales, sales)
-
-  for winner in winners { sales.insert(sales.size() + 1, Sale.of(winner, rack)) }
-}
-
-pub fn State.mark_sales(edit self, numbers: [Int], is_paid: Bool) {
-  claim mark(_, numbers, is_paid) called
-  claim identical(self, State { ..old self, sales: @sales })
-
-  mark(edit @sales, numbers, is_paid)
-}
-
-pub fn State.cancel_sale(edit self, number: Int) {
-  // Any sale that isn't paid ends up canceled, and no other is touched.
-  spec found = (old @sales).row(number)
-  claim succeeds == (found is some(sale) and sale.status is not :paid)
-  claim if succeeds {
-    found is some(sale) and @sales.row(number) == Sale { ..sale, status: :canceled }
-  }
-
-  claim every other: Int {
-    other == number or @sales.row(other) == (old @sales).row(other)
-  }
-
-  // Its garments come back in the same change, and watchers will be told. That only happens the
-  // first time, and only if its rack is still up.
-  claim if (old self).is_valid() {
-    if found is some(sale) and sale.status is :unpaid and sale.rack == old @rack.number {
-      @rack.is_restocked_from(old @rack, sale.garments)
-        and @cancellations.size() == old @cancellations.size() + 1
-        and @cancellations.row(@cancellations.size())
-          == Cancellation { sale: number, last_sale: @sales.size() }
-    } else {
-      identical(self, State { ..old self, sales: @sales })
-    }
-  }
-
-  claim identical(@promises, old @promises)
-
-  sale = @sales.get(number) else fail Refusal.missing
-  match sale.status {
-    :paid => fail Refusal.paid
-    :canceled => return
-    :unpaid => @sales.put(number, Sale { ..sale, status: :canceled })
-  }
-
-  if sale.rack != @rack.number { return }
-  var auction = @auction()
-  auction.put_back(sale.garments)
-  @put_auction(auction)
-  cancellation = Cancellation { sale: number, last_sale: @sales.size() }
-  @cancellations.insert(@cancellations.size() + 1, cancellation)
-}
-
 // Edits the auction in a way that sells nothing.
-pub fn State.update<E>(edit self, make_edit: fn(edit Auction) fails E) {
+pub fn State.edit_auction<E>(edit self, make_edit: fn(edit Auction) fails E) {
   claim identical(@promises, old @promises)
 
   var auction = @auction()

@@ -11,7 +11,7 @@ pub fn empty() -> State { State {} }
 // Lets them carry out one of the seller's commands on it.
 pub fn run_command(edit state: State, line: Str) {
   :manage(command) = protocol.parse(line.bytes) else panic("it's a seller's command")
-  state.update(auction => commands.carry_out(command, edit auction))
+  state.edit_auction(auction => commands.carry_out(command, edit auction))
 }
 
 fn sale(garments: List<Name>, price: Price, rack: Int = 1) -> Sale {

@@ -287,7 +287,7 @@ fn manage(command: SellerCommand) {
   claim before commands.carry_out(given, _) { given == command }
 
   database.change(rules.no_caller(), (state, _) => {
-    state.update(auction => commands.carry_out(command, edit auction))
+    state.edit_auction(auction => commands.carry_out(command, edit auction))
   })
 }
 
