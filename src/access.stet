@@ -4,7 +4,7 @@ import net
 import settings
 import server/auth_throttle
 import server/config
-import ./protocol
+import ./protocol { Request }
 import ./refusal { Refusal }
 import ./terms { Name }
 
@@ -12,6 +12,18 @@ import ./terms { Name }
 const min_token_size = 16
 
 pub type Role = guest | buyer(Name) | seller
+
+pub fn Role.may_make(self, request: Request) -> Bool {
+  match request {
+    :watch | :sign_in_seller(_) | :sign_in_buyer(_) => true
+    :list_sales(_) => self is not :guest
+    :bill(buyer, _) => self is :seller or self == :buyer(buyer)
+    :make_claim(_) | :list_claims => self is :buyer(_)
+    :manage(_) | :list_debts | :mark_sales(_, _) | :cancel_sale(_) => self is :seller
+  }
+}
+
+// ## Signing in
 
 pub type Tokens { seller: config.Tokens, buyers: config.Tokens }
 

@@ -242,46 +242,32 @@ fn Session.respond(
     else => false
   }
 
+  role = @role()
+  if not role.may_make(request) { fail Refusal.denied }
   match request {
     :watch => if @watcher is none { @watcher = Watcher(database.state()) }
     :sign_in_seller(token) => @take_place(tokens.sign_in_seller(socket, token))
     :sign_in_buyer(token) => @take_place(tokens.sign_in_buyer(socket, token))
-    :list_sales(after) => {
-      if @role() is :guest { fail Refusal.denied }
-      return :ready(Message { text: messages.sales_page(database.state().sales, after) })
-    }
-    :list_debts => {
-      if @role() is not :seller { fail Refusal.denied }
-      return :ready(Message { text: messages.debts(database.state().sales) })
-    }
-    :bill(buyer, after) => {
-      if @role() is not :seller and @role() != :buyer(buyer) { fail Refusal.denied }
-      return :ready(Message { text: messages.bill_page(database.state().sales, buyer, after) })
-    }
-    :mark_sales(numbers, is_paid) => {
-      if @role() is not :seller { fail Refusal.denied }
-      mark_sales(numbers, is_paid)
-    }
-    :cancel_sale(number) => {
-      if @role() is not :seller { fail Refusal.denied }
-      cancel_sale(number)
-    }
+    :list_sales(after) => return ready(messages.sales_page(database.state().sales, after))
+    :list_debts => return ready(messages.debts(database.state().sales))
+    :bill(buyer, after) => return ready(messages.bill_page(database.state().sales, buyer, after))
+    :mark_sales(numbers, is_paid) => mark_sales(numbers, is_paid)
+    :cancel_sale(number) => cancel_sale(number)
+    :manage(command) => manage(command)
     :make_claim(quote) => {
-      :buyer(name) = @role() else fail Refusal.denied
+      :buyer(name) = role else panic("only a buyer may claim")
       return :awaited(Inbox.add(Entry(name, quote, Clock.monotonic())))
     }
     :list_claims => {
-      :buyer(name) = @role() else fail Refusal.denied
+      :buyer(name) = role else panic("only a buyer may list their claims")
       return :claim_list(Lookup(name))
-    }
-    :manage(command) => {
-      if @role() is not :seller { fail Refusal.denied }
-      manage(command)
     }
   }
 
   :ready(replies.ok)
 }
+
+fn ready(take text: Text) -> Reply { :ready(Message { text }) }
 
 fn manage(command: SellerCommand) {
   claim before commands.carry_out(given, _) { given == command }
