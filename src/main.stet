@@ -13,9 +13,11 @@ import server/saved_state
 import ./access
 import ./auction { Auction, Timing }
 import ./auctioneer
+import ./endings
 import ./entry { Entry }
 import ./hidden_floors
 import ./inbox { Inbox, Lookup }
+import ./listening
 import ./messages
 import ./pace { Allowances, Turns }
 import ./places { Occupancy, Places }
@@ -73,10 +75,10 @@ fn run_listener(address: net.Address, tokens: access.Tokens) {
   has_listened = listener.serve(
     address.host,
     address.port,
-    talk.options,
+    listening.options,
     port => Console.line("listening on {address.line_with_port(port)}"),
     connection => talk.handle_connection(edit connection, tokens),
-    talk.send_goodbye,
+    endings.send_goodbye,
     background: () => _ = tasks.all(auctioneer.run, inbox.run_clerk),
   )
   if not has_listened { tasks.quit(1) }
@@ -100,7 +102,7 @@ fn main() {
   tokens = access.read_tokens()
   data: Path = options.data?.path() else "data"
   wanted_guests = options.guests?.parse_digits(10)  // One that overflows gets the ceiling too.
-  occupancy = Occupancy(talk.options.effective_max_connections(), wanted_guests)
+  occupancy = Occupancy(listening.options.effective_max_connections(), wanted_guests)
   with saved_state.Store = database.open_in(data, saved_state.Options {}),
       Inbox = inbox.ClaimQueue(),
       Turns = semaphore.Semaphore.new(1),

@@ -2,6 +2,7 @@
 // may hold, and all of them together, so that there's room for the others. Addresses play no part,
 // since every client may come through one proxy.
 import ./access { Role }
+import ./endings { max_lingering }
 import ./terms { Name }
 
 const usual_max_per_buyer = 16
@@ -53,9 +54,6 @@ pub fn exchange(edit held: Place?, role: Role) -> Bool {
   if take earlier is some(released) { released.cancel_cleanup() }  // `reserve` has freed it.
   true
 }
-
-// How many connections may stay open for a while after they've been ended, with no place.
-pub fn max_lingering(capacity: Int) -> Int { capacity / 6 }
 
 // `capacity` is how many connections the server can hold.
 pub fn Occupancy.new(capacity: Int, wanted_guests: Int?) -> Occupancy {

@@ -1,5 +1,6 @@
 // The replies that one connection is owed, in the order of its requests. A claim's reply has to
 // wait for the store, and so do those behind it.
+import server/listener
 import server/saved_state
 import ./inbox { Lookup, Ticket }
 import ./messages
@@ -10,15 +11,28 @@ import ./state { database }
 const max_size = 64 << 10
 const size_per_reply = 128
 
+const bye_full = "BYE full\n"
+
 // If `is_last` is set, no more requests are read.
 pub data Message { text: Text, is_last: Bool = false }
 
 pub const ok: Message = Message { text: "OK\n" }
 pub const down: Message = Message { text: "ERR down\n", is_last: true }
-pub const full: Message = Message { text: "BYE full\n", is_last: true }
+pub const full: Message = Message { text: bye_full, is_last: true }
 
 pub fn refusal(reason: Refusal) -> Message {
   Message { text: "ERR {reason.name}\n", is_last: reason.ends_connection() }
+}
+
+// What a client is told when the listener ends its connection, if it can be told anything.
+pub fn goodbye(reason: listener.EndReason) -> Str? {
+  match reason {
+    :full => bye_full
+    :draining => "BYE stopping\n"
+    :idle => "BYE idle\n"
+    :too_long => "BYE too_long\n"
+    :stopped(_) | :closed | :aborted => none
+  }
 }
 
 // A list of claims is only worded when its turn comes. So it takes in the claims before it, and

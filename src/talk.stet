@@ -2,11 +2,11 @@
 import error
 import net
 import server/listener
-import server/rate
 import server/rules
 import server/saved_state
 import ./access { Role, Tokens }
 import ./commands { SellerCommand }
+import ./endings
 import ./entry { Entry }
 import ./inbox { Inbox, Lookup }
 import ./messages
@@ -17,21 +17,6 @@ import ./refusal { Refusal }
 import ./replies { Message, Replies, Reply }
 import ./state { State, database }
 import ./watcher { Watcher }
-
-pub const options: listener.Options = listener.Options {
-  idle_timeout: 5m,
-  read_timeout: 30s,
-  request_read_timeout: 30s,
-  shutdown_timeout: 4s,
-  files_per_connection: 0,
-  memory_per_connection: 128 << 10,  // The largest board is about 50 KB.
-
-  // A crowd that waited in line would hold every slot, and couldn't be evicted or turned away.
-  queues_new_callers: false,
-
-  // A limit for each address would turn the seller away with the crowd, if they share a proxy.
-  behind_proxy: true,
-}
 
 // A connection has a place from its first request until it ends.
 type Session { place: Place? = none, watcher: Watcher? = none, pace: Pace = Pace() }
@@ -51,18 +36,13 @@ fn Session.become_guest_if_new(edit self) {
 }
 
 pub fn handle_connection(edit connection: listener.Connection, tokens: Tokens) {
-  // The last replies are flushed here, so that a client who is slow to read them is still counted.
   var session = Session {}
   session.converse(edit connection, tokens) catch reason {
-    if reason is :too_long { connection.flush() }
-
-    // The listener also lingers over a client that it has cut off for speaking HTTP.
-    if reason is :closed and session.place is none { limit_lingering(connection.socket) }
+    endings.finish_early(edit connection, reason, has_place: session.place is not none)
     fail reason
   }
 
-  connection.flush()
-  limit_lingering(connection.socket)
+  endings.finish(edit connection)
 }
 
 fn Session.converse(edit self, edit connection: listener.Connection, tokens: Tokens) {
@@ -287,31 +267,4 @@ fn cancel_sale(number: Int) {
   claim before State.cancel_sale(_, given) { given == number }
 
   database.change(rules.no_caller(), (state, _) => state.cancel_sale(number))
-}
-
-pub fn send_goodbye(socket: net.Conn, reason: listener.EndReason) {
-  match reason {
-    :full => _ = Net.write(socket, "BYE full\n")
-    :draining => _ = Net.write(socket, "BYE stopping\n")
-    :idle => _ = Net.write(socket, "BYE idle\n")
-    :too_long => _ = Net.write(socket, "BYE too_long\n")
-    :stopped(_) | :closed | :aborted => return
-  }
-
-  if reason is not :draining { limit_lingering(socket) }
-}
-
-// The listener lingers over a connection that has been ended, so that a client who is still sending
-// isn't reset before it has read its last reply. That holds a slot but no place, so a crowd could
-// fill the server that way. Beyond a sixth of the slots, this closes the connection at once.
-fn limit_lingering(socket: net.Conn) {
-  lingering = rate.Rate {
-    name: "lingering",
-    n: places.max_lingering(options.effective_max_connections()),
-    per: options.close_wait * 4,  // That's the longest that the listener lingers.
-  }
-
-  if rate.spend(lingering, "all", 1) { return }
-  Net.shutdown(socket)
-  Net.close(socket)
 }
