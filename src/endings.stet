@@ -16,6 +16,7 @@ pub fn finish(edit connection: Connection) {
 pub fn finish_early(edit connection: Connection, reason: EndReason, has_place: Bool) {
   match reason {
     // Replies are held back until a read has to wait, and a line can be too long without a wait.
+    // Left to the listener, they'd be sent once the place was gone.
     :too_long => connection.flush()
 
     // The listener lingers over a client that it has cut off for speaking HTTP. That looks the same

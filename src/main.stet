@@ -13,6 +13,7 @@ import server/saved_state
 import ./access
 import ./auction { Auction, Timing }
 import ./auctioneer
+import ./changes
 import ./endings
 import ./entry { Entry }
 import ./hidden_floors
@@ -24,6 +25,7 @@ import ./places { Occupancy, Places }
 import ./promises
 import ./replies
 import ./sealed_claims
+import ./session { Session }
 import ./state { State, database }
 import ./talk
 import ./watcher { Watcher }
@@ -51,25 +53,25 @@ claim never uses State.advance except [auctioneer.advance]
 
 // The auction has no other way in for a command or a claim, which might skip the test of who's
 // asking.
-claim never uses talk.manage except [talk.Session.respond]
-claim never uses State.edit_auction except [talk.manage, auctioneer.advance]
+claim never uses changes.manage except [Session.respond]
+claim never uses State.edit_auction except [changes.manage, auctioneer.advance]
 claim never uses Auction.place_bid except [State.enter_claims]
-claim never uses Entry.new except [talk.Session.respond]
+claim never uses Entry.new except [Session.respond]
 
 // Nor is there another way to mark or cancel a sale, or to put its garments back.
-claim never uses talk.mark_sales except [talk.Session.respond]
-claim never uses State.mark_sales except [talk.mark_sales]
-claim never uses talk.cancel_sale except [talk.Session.respond]
-claim never uses State.cancel_sale except [talk.cancel_sale]
+claim never uses changes.mark_sales except [Session.respond]
+claim never uses State.mark_sales except [changes.mark_sales]
+claim never uses changes.cancel_sale except [Session.respond]
+claim never uses State.cancel_sale except [changes.cancel_sale]
 claim never uses Auction.put_back except [State.cancel_sale]
 
 // Nor to a buyer's list of claims.
 claim never uses promises.keep except [State.enter_claims]
-claim never uses Lookup.new except [talk.Session.respond]
+claim never uses Lookup.new except [Session.respond]
 claim never uses messages.claims except [replies.Reply.message]
 
 // A watcher only moves on where its news is sent.
-claim never uses Watcher.catch_up except [talk.Session.next_line]
+claim never uses Watcher.catch_up except [talk.Talk.next_line]
 
 fn run_listener(address: net.Address, tokens: access.Tokens) {
   has_listened = listener.serve(
