@@ -29,8 +29,7 @@ The owner accepts these three limits:
 - The time that the next tick takes to save comes out of the allowance for lag. So if saves take longer than `--lag`, the newest board expires while it's still on screen.
 - If the files in the data folder are cut short from outside, announced sales can be lost, with only a line in the log.
 
-These are the choices that were made where SPEC.md is silent:
-- Once a tick that someone quoted has expired, prices hold, and claims are collected until the newest tick expires too. By default that's 1 to 2.5 seconds after the first claim.
+These are the choices that were made where SPEC.md and README.md are silent:
 - A tick that's held back tells rivals that someone has claimed, while the last one can still be quoted for `--lag`. They can win that way with a bundle, and a fast connection has more time to try it.
 - The time of a reply gives a little away, though not who claimed or what. A claim's takes about 10 microseconds longer when 64 offers have been claimed, and a round with many claimed bundles takes up to a second longer to settle.
 - A claim can't be taken back. If a buyer claims the same garments twice, even through different offers, the higher price stands, or the first claim at one price.
@@ -46,15 +45,14 @@ These are the choices that were made where SPEC.md is silent:
 - A claim's reply waits for any save that's under way. Up to 512 claims can wait on one connection, or fewer with other requests among them, such as `CLAIMS`. Any more are judged as if they arrived once those were answered.
 - `CLAIMS` waits for the claims of that buyer's that the server has already read, on any connection, even one that has dropped. It gives the list as it is when the reply is sent, so it may also take in claims that were sent just after it.
 - A watcher who reads slowly may skip boards, but never a sale or a cancellation. They still get those of a rack that was cleared while they were behind.
+- While the server stops, a claim on a tick that's still live may get `OK`. It's void, like the rest of its round.
 - While the disk is full, prices hold and nothing is announced. The round is settled once there's room.
 - When many connections are ended within 8 seconds (more than a sixth of all that the server can hold), the rest are closed straight after their last reply. A client that's still sending may then be reset.
 - A server that can hold fewer than 9 connections keeps them all for the seller.
 - A connection that has sent no request yet has no place, and gets `BYE full` if a full server needs its room.
 - A connection keeps its place until its claims have been answered, even if its client hangs up first.
-- A client that isn't watching is disconnected after five silent minutes.
 - A garment that was hung up before there were payments starts again, whenever it's put back, from the price that the older server last saved for it. That price went on falling after the garment was sold, so it may be the floor.
 - A sale at a price of 0 is unpaid until it's marked, so its buyer is listed by `OWED`.
 - A sale number that's too large for 63 bits, or a name in `BILL` that no buyer could have, gives `ERR bad`. A malformed request gives that whoever sends it.
 - While ticks are out, a canceled sale's garments count as unsold at once, though no board shows them yet. So they can go in a new bundle, and the sale doesn't stop if everything else sells.
-- A restart keeps the sales and the rack, and voids the claims that weren't settled, including any that got `OK` while the server was stopping. The sale stays paused until the seller starts it.
 - Adding or removing a buyer takes a restart.

@@ -1,4 +1,4 @@
-// Why a request was refused. The client gets "ERR" and the case's name.
+// Why a request was refused. The client gets "ERR" and the case's name, which README.md lists too.
 pub type Refusal =
   | unknown    // There's no such command.
   | bad        // An argument is missing, malformed or out of range.
